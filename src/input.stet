@@ -1,6 +1,31 @@
 // What the readers of the input files share.
+import csv
 
 // Something that the file's author has to correct.
 pub data Mistake { message: Text }
 
 pub fn mistake(take message: Text) -> Mistake { Mistake { message } }
+
+// Passes each row of a CSV file to `handle`, and adds the line's number to any mistake. Czech
+// spreadsheets separate cells with semicolons, so the separator is taken from the header.
+pub fn each_row<Row: csv.Csv + Owned>(text: Str, handle: fn(Row) fails Mistake) {
+  (header, _) = text.trim_start().cut('\n')
+  var reader = csv.named_reader(text, if header.has(';') { ';' } else { ',' }) catch e {
+    fail mistake("{e}")
+  }
+
+  // An empty or unrelated file must not pass for a list with nothing in it.
+  reader.rename_columns(name => name.trim().lower_ascii()) catch e { fail mistake("{e}") }
+  for column in csv.column_names<Row>() {
+    if not reader.names.has(column) { fail mistake("the header has no column \"{column}\"") }
+  }
+
+  loop {
+    has_row = reader.next() catch e { fail mistake("{e}") }
+    if not has_row { return }
+    row = reader.decode<Row>(csv.RecordOptions { trim_cells: true }) catch e { fail mistake("{e}") }
+    handle(row) catch e { fail mistake("line {reader.line}: {e.message}") }
+  }
+}
+
+pub type Name = Text where not it.is_empty(), "can't be blank"

@@ -1,0 +1,40 @@
+import ./input { Mistake }
+
+const header = "section,from,to,minutes,wired\n"
+
+fn complaint(text: Str) -> Text {
+  _ = Track.read(text) catch e { return e.message }
+  "accepted"
+}
+
+test "a section joins its stations in both directions" {
+  track =
+    Track.read("{header}k1,Kolín,Přelouč,15,yes\nk2,Přelouč,Kolín,16,no\np,Přelouč,Pardubice,8,yes")
+  kolin = track.station_named("Kolín")
+  prelouc = track.station_named("Přelouč")
+  second = track.sections[track.section_named("k2")]
+  expect second
+    == Section { name: "k2", from: prelouc, to: kolin, running_time: 16m, is_wired: false }
+  expect second.far_end(kolin) == prelouc and second.far_end(prelouc) == kolin
+  expect second.far_end(track.station_named("Pardubice")) is none
+  expect track.stations.map(station => station.sections.size) == [2, 3, 1]
+}
+
+test "a Czech spreadsheet's export is read" {
+  track =
+    Track.read("\u{feff}Section; From;To;Minutes;Wired;Note\r\nk; Kolín ;Praha, hl.n.;35;yes;\r\n")
+  expect track.stations.map(station => station.name) == ["Kolín", "Praha, hl.n."]
+}
+
+test "a mistake is reported with its line" {
+  expect complaint("{header}a,A,B,1,no\n\na,B,C,1,no") == "line 4: section a is listed twice"
+  expect complaint("{header}a,A,A,1,no") == "line 2: section a has the same station at both ends"
+  row = each("a b,A,B,1,no", "+1,A,B,1,no", "a,,B,1,no", "a,A,B,0,no", "a,A,B,1,", "a,A,B,1", "\"a")
+  expect complaint("{header}{row}").contains("line 2")
+}
+
+test "a file needs its header, even if it has no rows" {
+  expect complaint(header) == "accepted"
+  expect complaint(each("", "s,A,B,1,no")) == "the header has no column \"section\""
+  expect complaint("a,A,B,1,no") == "two columns have the same name, on line 1"
+}
