@@ -1,5 +1,3 @@
-import ./input { Mistake }
-
 const header = "section,from,to,minutes,wired\n"
 
 fn complaint(text: Str) -> Text {

@@ -1,0 +1,43 @@
+// A small railway for the tests. Every section is wired, apart from those through D.
+//
+//          W
+//     aw /   \ wc        15 minutes each
+//       A - B - C        ab and bc, 10 minutes each
+//     ad \   / dc        12 minutes each
+//          D
+import ./calendar
+import ./czech_time
+import ./routes { Leg }
+import ./timetable { Train }
+import ./track { Track }
+
+pub const track_csv = """
+  section,from,to,minutes,wired
+  ab,A,B,10,yes
+  bc,B,C,10,yes
+  aw,A,W,15,yes
+  wc,W,C,15,yes
+  ad,A,D,12,no
+  dc,D,C,12,no
+  """
+
+pub const trains_header = "train,traction,date,departs,from,route,max_delay\n"
+
+pub fn railway() -> Track { Track.read(track_csv) }
+
+pub fn train(row: Str) -> Train { timetable.read("{trains_header}{row}", railway())[0] }
+
+// A time on 7.1.2027.
+pub fn at(clock: Str) -> Moment {
+  czech_time.read_moment(calendar.read_date("7.1.2027"), clock)
+}
+
+pub fn describe(legs: [Leg]) -> Text {
+  track = railway()
+  legs
+    .map(leg => {
+      times = "{czech_time.show_time(leg.enters)}-{czech_time.show_time(leg.leaves)}"
+      "{track.sections[leg.section].name} {times}"
+    })
+    .join(", ")
+}

@@ -1,0 +1,101 @@
+// The planned trains.
+import csv
+import time { Date }
+import ./calendar
+import ./czech_time
+import ./input { Name, mistake }
+import ./routes { Leg, Traction, Trip }
+import ./track { StationId, Track }
+import ./windows { Window }
+
+pub data Train { name: Text, trip: Trip, plan: List<Leg> } where not plan.is_empty()
+
+type Minutes = Int where it >= 0
+
+data Row {
+  train: Name,
+  traction: Traction,
+  date: Text,
+  departs: Text,
+  from: Name,
+  route: Text,
+  max_delay: Minutes,
+}
+
+Row is csv.Csv
+
+// Every train arrives before this, so that the morning after its last night still has a date.
+const end_of_calendar = Date { year: 9999, month: 12, day: 30 }.start_of_day()
+
+pub fn read(text: Str, track: Track) -> List<Train> {
+  var trains = List<Train>()
+  input.each_row<Row>(text, row => trains.push(read_train(row, track)))
+  trains
+}
+
+fn read_train(row: Row, track: Track) -> Train {
+  origin = track.station_named(row.from)
+  departs = czech_time.read_moment(calendar.read_date(row.date), row.departs)
+  plan = read_plan(row.route, track, row.traction, origin, departs)
+  last = plan.last() else fail mistake("the route has no sections")
+  deadline = last.leaves + row.max_delay * 1m
+  if deadline >= end_of_calendar { fail mistake("the train could run past 29.12.9999") }
+
+  trip = Trip { traction: row.traction, origin, destination: last.to, departs, deadline }
+  Train { name: row.train, trip, plan }
+}
+
+// Reads a route such as "a b +5 c", which stops for five minutes between sections b and c.
+fn read_plan(
+  route: Str,
+  track: Track,
+  traction: Traction,
+  origin: StationId,
+  departs: Moment,
+) -> List<Leg> {
+  var plan = List<Leg>(), station = origin, ready = departs
+  for word in route.words() {
+    if word.starts_with("+") {
+      ready += read_stop(word)
+      continue
+    }
+
+    id = track.section_named(word)
+    section = track.sections[id]
+    to = section.far_end(station)
+      else fail mistake("section {word} doesn't lead from {track.stations[station].name}")
+    if traction is :electric and not section.is_wired {
+      fail mistake("an electric train can't run on section {word}, which isn't wired")
+    }
+
+    leg = Leg {
+      section: id,
+      from: station,
+      to,
+      enters: ready,
+      leaves: ready + section.running_time,
+    }
+
+    plan.push(leg)
+    station = to
+    ready = leg.leaves
+  }
+
+  if not plan.is_empty() and (plan[0].enters != departs or plan[plan.size - 1].leaves != ready) {
+    fail mistake("a stop has to be between two sections")
+  }
+
+  plan
+}
+
+fn read_stop(word: Str) -> Duration {
+  if word.to_int() is some(minutes) and minutes >= 1 { return minutes * 1m }
+  fail mistake("\"{word}\" isn't a stop of one or more minutes, such as +5")
+}
+
+// From the first departure to the last deadline, or none if there are no trains.
+pub fn period(trains: [Train]) -> Window? {
+  start = try trains.map(train => train.trip.departs).min()
+  end = try trains.map(train => train.trip.deadline).max()
+  Window { start, end }
+}

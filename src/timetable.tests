@@ -1,0 +1,39 @@
+import ./samples { at, describe, railway, train }
+
+fn complaint(row: Str) -> Text {
+  _ = train(row) catch e { return e.message }
+  "accepted"
+}
+
+test "a plan is timed from its sections and stops, past midnight" {
+  night = train("R 1,electric,7.1.2027,23:45,C,bc +10 ab,20")
+  expect describe(night.plan) == "bc 23:45-23:55, ab 00:05-00:15"
+  expect night.trip.destination == railway().station_named("A")
+  expect czech_time.show(night.trip.deadline) == "8.1.2027 00:35"
+}
+
+table BadRoute | route: Str                   | message: Str {
+  empty        | ""                           | "the route has no sections"
+  unknown      | "ab bx"                      | "the track has no section \"bx\""
+  broken       | "ab wc"                      | "section wc doesn't lead from B"
+  unwired      | "ad dc"                      | "an electric train can't run on section ad, which isn't wired"
+  stop_first   | "+5 ab"                      | "a stop has to be between two sections"
+  stop_last    | "ab +5"                      | "a stop has to be between two sections"
+  no_stop      | "ab +0 bc"                   | "\"+0\" isn't a stop of one or more minutes, such as +5"
+  endless      | "ab +9223372036854775807 bc" | "the train could run past 29.12.9999"
+}
+
+test "a plan that couldn't run on an open railway is refused" {
+  bad = each(BadRoute.all)
+  expect complaint("R 1,electric,7.1.2027,23:00,A,{bad.route},0") == "line 2: {bad.message}"
+}
+
+test "an allowed delay has to be in range" {
+  expect complaint("R 1,diesel,7.1.2027,23:00,A,ab,{each(-1, Int.max_value())}").contains("line 2")
+}
+
+test "the period covers every train and its allowed delay" {
+  trains = [train("1,diesel,7.1.2027,22:00,A,ad,0"), train("2,diesel,7.1.2027,21:00,A,ab,90")]
+  expect period(trains) == Window { start: at("21:00"), end: at("22:40") }
+  expect period([]) is none
+}
