@@ -6,10 +6,12 @@
 //     ad \   / dc        12 minutes each
 //          D
 import ./calendar
+import ./closures { Closures }
 import ./czech_time
 import ./routes { Leg }
 import ./timetable { Train }
 import ./track { Track }
+import ./windows { Window }
 
 pub const track_csv = """
   section,from,to,minutes,wired
@@ -22,6 +24,7 @@ pub const track_csv = """
   """
 
 pub const trains_header = "train,traction,date,departs,from,route,max_delay\n"
+pub const closures_header = "request,crew,section,first_date,last_date,from,until\n"
 
 pub fn railway() -> Track { Track.read(track_csv) }
 
@@ -40,4 +43,15 @@ pub fn describe(legs: [Leg]) -> Text {
       "{track.sections[leg.section].name} {times}"
     })
     .join(", ")
+}
+
+// Makes a request of each line such as "ab 20:00 21:00", on 7.1.2027.
+pub fn closed(lines: [Str]) -> Closures {
+  var text = copy closures_header
+  for number, line in lines {
+    [section, from, until] = line.words().list() else panic("a line has three words")
+    text.add("V{number},crew,{section},7.1.2027,,{from},{until}\n")
+  }
+
+  Closures.read(text, railway(), Window { start: at("00:00"), end: at("00:00") + 48h })
 }

@@ -1,0 +1,46 @@
+import ./czech_time
+import ./input { Mistake }
+import ./samples { at, closures_header, railway }
+
+// Trains run from the start of 7.1.2027 to the end of the next day.
+fn read_rows(rows: Str) -> Closures {
+  period = Window { start: at("00:00"), end: at("00:00") + 48h }
+  Closures.read("{closures_header}{rows}", railway(), period)
+}
+
+fn starts(row: Str) -> List<Text> {
+  closures = read_rows(row)
+  closures.on(railway().section_named("ab")).map(closure => czech_time.show(closure.window.start))
+}
+
+test "a window starts on each date from the first to the last" {
+  expect starts("V,x,ab,7.1.2027,,22:00,04:00") == ["7.1.2027 22:00"]
+  expect starts("V,x,ab,7.1.2027,8.1.2027,22:00,04:00") == ["7.1.2027 22:00", "8.1.2027 22:00"]
+  expect starts("V,x,bc,7.1.2027,,22:00,04:00").is_empty()
+}
+
+test "an endless request keeps the nights that matter, including the one before the first train" {
+  expect starts("V,x,ab,1.1.1000,31.12.9999,22:00,04:00")
+    == ["6.1.2027 22:00", "7.1.2027 22:00", "8.1.2027 22:00"]
+}
+
+test "rows are one request only if they have the same name and the same crew" {
+  night = "7.1.2027,,22:00,04:00\n"
+  closures = read_rows("V,x,ab,{night}V,y,ab,{night}V,x,bc,{night}")
+  expect closures.requests == [Request { name: "V", crew: "x" }, Request { name: "V", crew: "y" }]
+  expect closures.by_section.map((_, nights) => nights.map(closure => Int(closure.request)))
+    == [[0, 1], [0]]
+}
+
+test "a bad row is refused even if no train runs" {
+  row = each(
+    "V,x,zz,7.1.2027,,22:00,04:00",
+    "V,x,ab,29.2.2027,,22:00,04:00",
+    "V,x,ab,7.1.2027,31.4.2027,22:00,04:00",
+    "V,x,ab,7.1.2027,6.1.2027,22:00,04:00",
+    "V,x,ab,7.1.2027,,22:00,28:00",
+    ",x,ab,7.1.2027,,22:00,04:00",
+  )
+
+  expect Closures.read("{closures_header}{row}", railway(), none) fails Mistake { .. }
+}
