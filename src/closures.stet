@@ -13,6 +13,11 @@ pub data Request { name: Text, crew: Text }
 // One night of a request, on one section.
 pub data Closure { request: RequestId, window: Window }
 
+// A train may leave a section just as it closes, or enter just as it opens.
+pub fn Closure.blocks(self, in_force: Set<RequestId>, enters: Moment, leaves: Moment) -> Bool {
+  @window.start < leaves and enters < @window.end and in_force.has(@request)
+}
+
 pub data Closures {
   requests: List<Request> = [],
   by_section: Map<SectionId, List<Closure>> = Map(),

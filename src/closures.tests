@@ -1,16 +1,17 @@
 import ./czech_time
 import ./input { Mistake }
-import ./samples { at, closures_header, railway }
+import ./samples { at, closures_header, small_track }
 
 // Trains run from the start of 7.1.2027 to the end of the next day.
 fn read_rows(rows: Str) -> Closures {
   period = Window { start: at("00:00"), end: at("00:00") + 48h }
-  Closures.read("{closures_header}{rows}", railway(), period)
+  Closures.read("{closures_header}{rows}", small_track(), period)
 }
 
 fn starts(row: Str) -> List<Text> {
   closures = read_rows(row)
-  closures.on(railway().section_named("ab")).map(closure => czech_time.show(closure.window.start))
+  closures.on(small_track().section_named("ab"))
+    .map(closure => czech_time.show(closure.window.start))
 }
 
 test "a window starts on each date from the first to the last" {
@@ -42,5 +43,5 @@ test "a bad row is refused even if no train runs" {
     ",x,ab,7.1.2027,,22:00,04:00",
   )
 
-  expect Closures.read("{closures_header}{row}", railway(), none) fails Mistake { .. }
+  expect Closures.read("{closures_header}{row}", small_track(), none) fails Mistake { .. }
 }

@@ -1,5 +1,8 @@
-// What a route is.
-import ./track { SectionId, StationId }
+// What a route is, and the rules that every route has to keep.
+import ./closures { Closures, RequestId }
+import ./track { SectionId, StationId, Track }
+
+pub data Railway { track: Track, closures: Closures }
 
 pub type Traction = electric | diesel
 
@@ -15,3 +18,44 @@ pub data Trip {
 // One run over one section. A route is a list of these, and the train waits at a station between
 // two.
 pub data Leg { section: SectionId, from: StationId, to: StationId, enters: Moment, leaves: Moment }
+
+// No request in force closes the leg's section while the train is on it.
+pub spec fn is_open(closures: Closures, in_force: Set<RequestId>, leg: Leg) -> Bool {
+  every closure in closures.on(leg.section) {
+    if in_force.has(closure.request) {
+      leg.leaves <= closure.window.start or closure.window.end <= leg.enters
+    }
+  }
+}
+
+// The leg runs from one end of a section to the other, in its running time, and has wires if it
+// needs them.
+pub spec fn fits_track(track: Track, traction: Traction, leg: Leg) -> Bool {
+  track.sections.get(Int(leg.section)) is some(section)
+    and ((leg.from == section.from and leg.to == section.to)
+      or (leg.from == section.to and leg.to == section.from))
+    and leg.leaves == leg.enters + section.running_time
+    and (traction is :diesel or section.is_wired)
+}
+
+// The legs lead from the origin to the destination, one after another, in the time allowed.
+pub spec fn makes_trip(trip: Trip, legs: [Leg]) -> Bool {
+  if legs.size == 0 {
+    return trip.origin == trip.destination and trip.departs <= trip.deadline
+  }
+
+  last = legs[legs.size - 1]
+  legs[0].from == trip.origin
+    and trip.departs <= legs[0].enters
+    and last.to == trip.destination
+    and last.leaves <= trip.deadline
+    and every i in 1..legs.size {
+      legs[i - 1].to == legs[i].from and legs[i - 1].leaves <= legs[i].enters
+    }
+}
+
+pub spec fn is_route(railway: Railway, in_force: Set<RequestId>, trip: Trip, legs: [Leg]) -> Bool {
+  makes_trip(trip, legs) and every leg in legs {
+    fits_track(railway.track, trip.traction, leg) and is_open(railway.closures, in_force, leg)
+  }
+}

@@ -8,7 +8,8 @@
 import ./calendar
 import ./closures { Closures }
 import ./czech_time
-import ./routes { Leg }
+import ./model { Night }
+import ./routes { Leg, Railway }
 import ./timetable { Train }
 import ./track { Track }
 import ./windows { Window }
@@ -26,9 +27,9 @@ pub const track_csv = """
 pub const trains_header = "train,traction,date,departs,from,route,max_delay\n"
 pub const closures_header = "request,crew,section,first_date,last_date,from,until\n"
 
-pub fn railway() -> Track { Track.read(track_csv) }
+pub fn small_track() -> Track { Track.read(track_csv) }
 
-pub fn train(row: Str) -> Train { timetable.read("{trains_header}{row}", railway())[0] }
+pub fn train(row: Str) -> Train { timetable.read("{trains_header}{row}", small_track())[0] }
 
 // A time on 7.1.2027.
 pub fn at(clock: Str) -> Moment {
@@ -36,7 +37,7 @@ pub fn at(clock: Str) -> Moment {
 }
 
 pub fn describe(legs: [Leg]) -> Text {
-  track = railway()
+  track = small_track()
   legs
     .map(leg => {
       times = "{czech_time.show_time(leg.enters)}-{czech_time.show_time(leg.leaves)}"
@@ -46,12 +47,22 @@ pub fn describe(legs: [Leg]) -> Text {
 }
 
 // Makes a request of each line such as "ab 20:00 21:00", on 7.1.2027.
-pub fn closed(lines: [Str]) -> Closures {
+pub fn closed(lines: [Str]) -> Railway {
   var text = copy closures_header
   for number, line in lines {
     [section, from, until] = line.words().list() else panic("a line has three words")
     text.add("V{number},crew,{section},7.1.2027,,{from},{until}\n")
   }
 
-  Closures.read(text, railway(), Window { start: at("00:00"), end: at("00:00") + 48h })
+  track = small_track()
+  period = Window { start: at("00:00"), end: at("00:00") + 48h }
+  Railway { closures: Closures.read(text, track, period), track }
+}
+
+// Reads a night of the model as the program would.
+pub fn read_night(night: Night) -> (Railway, Train) {
+  track = Track.read(night.track_csv())
+  trains = timetable.read(night.trains_csv(), track)
+  closures = Closures.read(night.closures_csv(), track, timetable.period(trains))
+  (Railway { track, closures }, trains[0])
 }

@@ -1,4 +1,4 @@
-import ./samples { at, describe, railway, train }
+import ./samples { at, describe, small_track, train }
 
 fn complaint(row: Str) -> Text {
   _ = train(row) catch e { return e.message }
@@ -8,7 +8,7 @@ fn complaint(row: Str) -> Text {
 test "a plan is timed from its sections and stops, past midnight" {
   night = train("R 1,electric,7.1.2027,23:45,C,bc +10 ab,20")
   expect describe(night.plan) == "bc 23:45-23:55, ab 00:05-00:15"
-  expect night.trip.destination == railway().station_named("A")
+  expect night.trip.destination == small_track().station_named("A")
   expect czech_time.show(night.trip.deadline) == "8.1.2027 00:35"
 }
 

@@ -14,7 +14,7 @@ pub data Section {
   to: StationId,
   running_time: Duration,
   is_wired: Bool,
-}
+} where running_time > 0s
 
 // Where a train comes out if it enters at `station`, or none if the section doesn't touch that.
 pub fn Section.far_end(self, station: StationId) -> StationId? {

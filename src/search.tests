@@ -1,0 +1,44 @@
+import ./closures { RequestId }
+import ./model { Night }
+import ./samples { at, closed, describe, read_night, train }
+
+// The train is planned to leave A at 22:00, and to reach C at 22:20.
+fn route(traction: Str, max_delay: Int, lines: [Str]) -> Text {
+  railway = closed(lines)
+  trip = train("T,{traction},7.1.2027,22:00,A,ab bc,{max_delay}").trip
+  describe(fastest_route(railway, railway.closures.all_requests(), trip) else return "none")
+}
+
+test "only a diesel takes the unwired line" {
+  expect route("diesel", 30, ["ab 21:00 04:00"]) == "ad 22:00-22:12, dc 22:12-22:24"
+  expect route("electric", 30, ["ab 21:00 04:00"]) == "aw 22:00-22:15, wc 22:15-22:30"
+  expect route("electric", 30, ["ab 21:00 04:00", "wc 21:00 04:00"]) == "none"
+}
+
+test "the whole allowed delay may be used, and no more" {
+  expect route("electric", 10, ["ab 21:00 04:00"]) == "aw 22:00-22:15, wc 22:15-22:30"
+  expect route("electric", 9, ["ab 21:00 04:00"]) == "none"
+}
+
+test "a train may touch a closure's ends, but not overlap them" {
+  expect route("electric", 0, ["ab 22:10 04:00", "bc 21:00 22:10"])
+    == "ab 22:00-22:10, bc 22:10-22:20"
+  expect route("electric", 0, [each("ab 22:09 04:00", "bc 21:00 22:11", "ab 22:04 22:05")])
+    == "none"
+}
+
+test "a train waits for a gap that's long enough, whatever the order of the closures" {
+  lines = ["bc 22:34 23:00", "bc 22:21 22:24", "bc 21:00 22:12", "aw 21:00 04:00"]
+  expect route("electric", 30, lines) == "ab 22:00-22:10, bc 22:24-22:34"
+}
+
+test "it arrives as early as the model does" (seed: u32) {
+  night = Night.from_seed(seed)
+  (railway, planned) = read_night(night)
+  for count in 0..=model.request_count {
+    granted = List.filled_by(count, request => request)
+    legs = fastest_route(railway, Set.of(granted.map(request => RequestId(request))), planned.trip)
+    expect legs.map(found => (found[found.size - 1].leaves - at("23:30")) / 1m)
+      == night.first_arrival(granted)
+  }
+}
