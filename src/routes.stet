@@ -44,11 +44,9 @@ pub spec fn makes_trip(trip: Trip, legs: [Leg]) -> Bool {
     return trip.origin == trip.destination and trip.departs <= trip.deadline
   }
 
-  last = legs[legs.size - 1]
   legs[0].from == trip.origin
-    and trip.departs <= legs[0].enters
-    and last.to == trip.destination
-    and last.leaves <= trip.deadline
+    and legs[legs.size - 1].to == trip.destination
+    and (every leg in legs { trip.departs <= leg.enters and leg.leaves <= trip.deadline })
     and every i in 1..legs.size {
       legs[i - 1].to == legs[i].from and legs[i - 1].leaves <= legs[i].enters
     }
@@ -58,4 +56,9 @@ pub spec fn is_route(railway: Railway, in_force: Set<RequestId>, trip: Trip, leg
   makes_trip(trip, legs) and every leg in legs {
     fits_track(railway.track, trip.traction, leg) and is_open(railway.closures, in_force, leg)
   }
+}
+
+// With just these requests in force, the train has no route at all.
+pub spec fn strands(railway: Railway, in_force: Set<RequestId>, trip: Trip) -> Bool {
+  every legs: List<Leg> { not is_route(railway, in_force, trip, legs) }
 }

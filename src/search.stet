@@ -1,48 +1,51 @@
 // Finds the route that arrives first, by Dijkstra's algorithm. A train may wait at any station, so
 // reaching one earlier never hurts, and one time for each station is enough.
 import ./closures { Closure, RequestId }
-import ./routes { Leg, Railway, Trip, fits_track, is_open, is_route }
+import ./routes { Leg, Railway, Trip, fits_track, is_open, is_route, strands }
 import ./track { SectionId, StationId }
 
 pub fn fastest_route(railway: Railway, in_force: Set<RequestId>, trip: Trip) -> List<Leg>? {
   claim if result is some(legs) { is_route(railway, in_force, trip, legs) }
+  claim (result is none) == strands(railway, in_force, trip)
 
   if trip.departs > trip.deadline { return none }
-  var arrivals = Arrivals(), queue = Queue()
-  queue.push((trip.departs, trip.origin), is_earlier)
-  loop {
-    invariant are_real(railway, in_force, trip, arrivals)
+  var search = Search { trip }
+  search.queue.push((trip.departs, trip.origin), is_earlier)
+  while search.next_station() is some((time, station)) {
+    invariant search.trip == trip and search.is_sound(railway, in_force)
+    invariant search.misses_nothing(railway, in_force)
 
-    (time, station) = try queue.pop(is_earlier)
-    if time_at(trip, arrivals, station) != time { continue }  // It has since been reached sooner.
-    if station == trip.destination { return trace_back(railway, in_force, trip, arrivals) }
-
-    for section in railway.track.stations[station].sections {
-      invariant are_real(railway, in_force, trip, arrivals)
-      invariant is_reached(trip, arrivals, station, time)
-
-      leg = earliest_leg(railway, in_force, trip, section, station, time) else continue
-      if time_at(trip, arrivals, leg.to) is some(best) and best <= leg.leaves { continue }
-      arrivals[leg.to] = leg
-      queue.push((leg.leaves, leg.to), is_earlier)
-    }
+    if station == trip.destination { return search.trace_back(railway, in_force) }
+    search.explore(railway, in_force, station, time)
   }
+
+  prove every legs: List<Leg> { not is_route(railway, in_force, trip, legs) } by {
+    no_route_is_left(railway, in_force, search, legs)
+  }
+
+  none
 }
 
-// The leg that reaches each station soonest, of those found so far.
-type Arrivals = Map<StationId, Leg>
-
-// The stations whose sections are still to be tried.
-type Queue = Heap<(Moment, StationId)>
+type Search {
+  trip: Trip,
+  // The leg that reaches each station soonest, of those found so far.
+  arrivals: Map<StationId, Leg> = Map(),
+  // The stations that are still to be explored. An entry is stale once a sooner arrival is found.
+  queue: Heap<(Moment, StationId)> = Heap(),
+}
 
 fn is_earlier(a: (Moment, StationId), b: (Moment, StationId)) -> Bool { a < b }
 
-fn time_at(trip: Trip, arrivals: Arrivals, station: StationId) -> Moment? {
-  if station == trip.origin { trip.departs } else { arrivals.get(station)?.leaves }
+fn Search.time_at(self, station: StationId) -> Moment? {
+  if station == @trip.origin { @trip.departs } else { @arrivals.get(station)?.leaves }
 }
 
-spec fn is_reached(trip: Trip, arrivals: Arrivals, station: StationId, latest: Moment) -> Bool {
-  time_at(trip, arrivals, station) is some(time) and time <= latest
+spec fn Search.reaches(self, station: StationId, latest: Moment) -> Bool {
+  @time_at(station) is some(time) and time <= latest
+}
+
+spec fn Search.is_queued(self, station: StationId) -> Bool {
+  @time_at(station) is some(time) and @queue.items().has((time, station))
 }
 
 spec fn is_usable(railway: Railway, in_force: Set<RequestId>, trip: Trip, leg: Leg) -> Bool {
@@ -52,19 +55,111 @@ spec fn is_usable(railway: Railway, in_force: Set<RequestId>, trip: Trip, leg: L
 }
 
 // Each arrival is by a usable leg, from a station that's reached in time for it.
-spec fn are_real(
-  railway: Railway,
-  in_force: Set<RequestId>,
-  trip: Trip,
-  arrivals: Arrivals,
-) -> Bool {
+spec fn Search.is_sound(self, railway: Railway, in_force: Set<RequestId>) -> Bool {
   every station: StationId {
-    if arrivals.get(station) is some(leg) {
+    if @arrivals.get(station) is some(leg) {
       leg.to == station
-        and is_usable(railway, in_force, trip, leg)
-        and is_reached(trip, arrivals, leg.from, leg.enters)
+        and is_usable(railway, in_force, @trip, leg)
+        and @reaches(leg.from, leg.enters)
+        and @trip.departs <= leg.leaves
     }
   }
+}
+
+// Only a queued station can be the destination, or have a leg that improves on an arrival.
+spec fn Search.misses_nothing(self, railway: Railway, in_force: Set<RequestId>) -> Bool {
+  (@time_at(@trip.destination) is none or @is_queued(@trip.destination)) and every leg: Leg {
+    if is_usable(railway, in_force, @trip, leg) and @reaches(leg.from, leg.enters) {
+      @is_queued(leg.from) or @reaches(leg.to, leg.leaves)
+    }
+  }
+}
+
+// No station is reached later than before or has left the queue, and each that's sooner is queued.
+spec fn Search.improves_on(self, before: Search) -> Bool {
+  @trip == before.trip and every station: StationId {
+    (if before.time_at(station) is some(time) { @reaches(station, time) })
+      and (@is_queued(station)
+        or (@time_at(station) == before.time_at(station) and not before.is_queued(station)))
+  }
+}
+
+fn Search.next_station(edit self) -> (Moment, StationId)? {
+  claim if result is some((time, station)) { @time_at(station) == time } else { @queue.is_empty() }
+  claim every station: StationId {
+    if (old self).is_queued(station) {
+      result is some((_, next)) and (next == station or @is_queued(station))
+    }
+  }
+
+  loop {
+    invariant every station: StationId {
+      if (old self).is_queued(station) { @is_queued(station) }
+    }
+
+    (time, station) = try @queue.pop(is_earlier)
+    if @time_at(station) == time { return (time, station) }
+  }
+}
+
+fn Search.explore(
+  edit self,
+  railway: Railway,
+  in_force: Set<RequestId>,
+  station: StationId,
+  time: Moment,
+) {
+  proved require @is_sound(railway, in_force) and @reaches(station, time)
+  claim @is_sound(railway, in_force) and @improves_on(old self)
+  claim every leg: Leg {
+    if is_usable(railway, in_force, @trip, leg) and leg.from == station and time <= leg.enters {
+      @reaches(leg.to, leg.leaves)
+    }
+  }
+
+  sections = railway.track.stations[station].sections
+  for tried, section in sections {
+    invariant @is_sound(railway, in_force) and @improves_on(old self)
+    invariant every leg: Leg {
+      if is_usable(railway, in_force, @trip, leg) and leg.from == station and time <= leg.enters {
+        @reaches(leg.to, leg.leaves) or sections[tried..].has(leg.section)
+      }
+    }
+
+    if earliest_leg(railway, in_force, @trip, section, station, time) is some(leg) { @offer(leg) }
+  }
+}
+
+fn Search.offer(edit self, leg: Leg) {
+  proved require @trip.departs <= leg.leaves
+  claim @improves_on(old self) and @reaches(leg.to, leg.leaves)
+  claim every station: StationId {
+    @arrivals.get(station) == (old @arrivals).get(station)
+      or (station == leg.to and @arrivals.get(station) == leg)
+  }
+
+  if @time_at(leg.to) is some(best) and best <= leg.leaves { return }
+  @arrivals[leg.to] = leg
+  @queue.push((leg.leaves, leg.to), is_earlier)
+}
+
+fn Search.trace_back(self, railway: Railway, in_force: Set<RequestId>) -> List<Leg> {
+  proved require @is_sound(railway, in_force) and @reaches(@trip.destination, @trip.deadline)
+  claim is_route(railway, in_force, @trip, result)
+
+  var legs = List<Leg>(), station = @trip.destination
+  spec var latest = @trip.deadline
+  while station != @trip.origin {
+    invariant @reaches(station, latest)
+    invariant is_route(railway, in_force, Trip { ..@trip, origin: station, departs: latest }, legs)
+
+    leg = @arrivals[station]
+    legs.insert(0, leg)
+    station = leg.from
+    spec latest = leg.enters
+  }
+
+  legs
 }
 
 // The first run over a section for a train that's ready at one of its ends.
@@ -78,6 +173,15 @@ fn earliest_leg(
 ) -> Leg? {
   claim if result is some(leg) {
     is_usable(railway, in_force, trip, leg) and leg.from == from and ready <= leg.enters
+  }
+
+  claim every other: Leg {
+    if is_usable(railway, in_force, trip, other)
+        and other.section == id
+        and other.from == from
+        and ready <= other.enters {
+      result is some(leg) and leg.to == other.to and leg.leaves <= other.leaves
+    }
   }
 
   section = railway.track.sections[id]
@@ -110,10 +214,16 @@ fn first_gap(
   length: Duration,
 ) -> Moment {
   claim ready <= result and is_gap(closures, in_force, result, length)
+  claim every other: Moment {
+    if ready <= other < result { not is_gap(closures, in_force, other, length) }
+  }
 
   var start = ready
   loop {
     invariant ready <= start
+    invariant every other: Moment {
+      if ready <= other < start { not is_gap(closures, in_force, other, length) }
+    }
 
     closure = closures.first_where(closure => closure.blocks(in_force, start, start + length))
       else return start
@@ -121,27 +231,14 @@ fn first_gap(
   }
 }
 
-fn trace_back(
-  railway: Railway,
-  in_force: Set<RequestId>,
-  trip: Trip,
-  arrivals: Arrivals,
-) -> List<Leg> {
-  proved require are_real(railway, in_force, trip, arrivals)
-  proved require is_reached(trip, arrivals, trip.destination, trip.deadline)
-  claim is_route(railway, in_force, trip, result)
+// Once nothing is queued, the search has kept up with any route, so it would have met the
+// destination.
+proof fn no_route_is_left(railway: Railway, in_force: Set<RequestId>, search: Search, legs: [Leg]) {
+  require search.misses_nothing(railway, in_force)
+  require every station: StationId { not search.is_queued(station) }
+  claim not is_route(railway, in_force, search.trip, legs)
 
-  var legs = List<Leg>(), station = trip.destination
-  spec var latest = trip.deadline
-  while station != trip.origin {
-    invariant is_reached(trip, arrivals, station, latest)
-    invariant is_route(railway, in_force, Trip { ..trip, origin: station, departs: latest }, legs)
-
-    leg = arrivals[station]
-    legs.insert(0, leg)
-    station = leg.from
-    spec latest = leg.enters
+  if is_route(railway, in_force, search.trip, legs) {
+    prove every i in 0..legs.size { search.reaches(legs[i].to, legs[i].leaves) }
   }
-
-  legs
 }

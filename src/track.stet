@@ -27,6 +27,16 @@ pub type Track {
   station_ids: Map<Text, StationId> = Map(),
   section_ids: Map<Text, SectionId> = Map(),
 }
+  // A search that follows the stations' lists overlooks no section.
+  claim every id: SectionId {
+    if @sections.get(Int(id)) is some(section) {
+      lists(@stations, section.from, id) and lists(@stations, section.to, id)
+    }
+  }
+
+spec fn lists(stations: [Station], station: StationId, section: SectionId) -> Bool {
+  stations.get(Int(station)) is some(found) and found.sections.has(section)
+}
 
 type YesOrNo = yes | no
 type Minutes = Int where it >= 1
