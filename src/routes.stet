@@ -62,3 +62,34 @@ pub spec fn is_route(railway: Railway, in_force: Set<RequestId>, trip: Trip, leg
 pub spec fn strands(railway: Railway, in_force: Set<RequestId>, trip: Trip) -> Bool {
   every legs: List<Leg> { not is_route(railway, in_force, trip, legs) }
 }
+
+// The requests in force that close a section while one of these legs is on it.
+pub fn obstacles(closures: Closures, in_force: Set<RequestId>, legs: [Leg]) -> Set<RequestId> {
+  claim result.is_empty() == every leg in legs { is_open(closures, in_force, leg) }
+  claim in_force.has_all(result)
+
+  var found = Set<RequestId>()
+  for leg in legs {
+    for closure in closures.on(leg.section) {
+      if closure.blocks(in_force, leg.enters, leg.leaves) { found.add(closure.request) }
+    }
+  }
+
+  found
+}
+
+pub proof fn more_closures_never_help(
+  railway: Railway,
+  fewer: Set<RequestId>,
+  more: Set<RequestId>,
+  trip: Trip,
+) {
+  about strands(railway, fewer, trip), strands(railway, more, trip)
+  claim if more.has_all(fewer) and strands(railway, fewer, trip) { strands(railway, more, trip) }
+
+  prove every legs: List<Leg> {
+    if more.has_all(fewer) and is_route(railway, more, trip, legs) {
+      is_route(railway, fewer, trip, legs)
+    }
+  }
+}

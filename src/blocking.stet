@@ -1,0 +1,116 @@
+// Finds the requests that are to blame for stranding a train.
+import ./closures { RequestId }
+import ./routes { Leg, Railway, Trip, is_route, obstacles, strands }
+import ./search { fastest_route }
+
+// These requests strand the train, and they don't if any of them is left out.
+pub spec fn is_blocking_set(railway: Railway, set: Set<RequestId>, trip: Trip) -> Bool {
+  strands(railway, set, trip) and every request in set { is_needed(railway, set, trip, request) }
+}
+
+// No choice from the set strands the train, unless it includes this request.
+pub spec fn is_needed(
+  railway: Railway,
+  set: Set<RequestId>,
+  trip: Trip,
+  request: RequestId,
+) -> Bool {
+  every rest: Set<RequestId> {
+    if set.has_all(rest) and not rest.has(request) { not strands(railway, rest, trip) }
+  }
+}
+
+// Returns blocking sets that share no request. Sets that overlap these are left out, since there
+// can be exponentially many.
+pub fn blocking_sets(
+  railway: Railway,
+  in_force: Set<RequestId>,
+  trip: Trip,
+) -> List<Set<RequestId>> {
+  claim every set in result {
+    is_blocking_set(railway, set, trip) and in_force.has_all(set)
+  }
+
+  // The requests that aren't named can't strand the train among themselves.
+  claim every others: Set<RequestId> {
+    if in_force.has_all(others) and strands(railway, others, trip) {
+      any set in result { set.has_any(others) }
+    }
+  }
+
+  var sets = List<Set<RequestId>>(), unnamed = copy in_force
+  while find_suspects(railway, unnamed, trip) is some(suspects) {
+    invariant in_force.has_all(unnamed)
+    invariant every set in sets {
+      is_blocking_set(railway, set, trip) and in_force.has_all(set)
+    }
+
+    invariant every request in in_force {
+      unnamed.has(request) or any set in sets { set.has(request) }
+    }
+
+    set = drop_needless(railway, suspects, trip)
+    if set.is_empty() { panic("a train can follow its plan when nothing is closed") }
+    unnamed = unnamed.difference(set)
+    sets.push(set)
+  }
+
+  sets
+}
+
+// Returns a few candidates that strand the train, or none if even all of them don't. It only adds
+// those that are in the way of the best route so far, so a request elsewhere costs no search.
+fn find_suspects(railway: Railway, candidates: Set<RequestId>, trip: Trip) -> Set<RequestId>? {
+  claim if result is some(suspects) {
+    candidates.has_all(suspects) and strands(railway, suspects, trip)
+  } else {
+    not strands(railway, candidates, trip)
+  }
+
+  var suspects = Set<RequestId>()
+  while fastest_route(railway, suspects, trip) is some(legs) {
+    invariant candidates.has_all(suspects)
+
+    in_the_way = obstacles(railway.closures, candidates, legs)
+    if in_the_way.is_empty() {
+      prove is_route(railway, candidates, trip, legs)
+      return none
+    }
+
+    suspects.add_all(in_the_way)
+  }
+
+  suspects
+}
+
+fn drop_needless(railway: Railway, suspects: Set<RequestId>, trip: Trip) -> Set<RequestId> {
+  proved require strands(railway, suspects, trip)
+  claim is_blocking_set(railway, result, trip) and suspects.has_all(result)
+
+  var set = suspects
+  for request in suspects {
+    invariant strands(railway, set, trip) and suspects.has_all(set)
+    invariant every kept in set { _rest.has(kept) or is_needed(railway, set, trip, kept) }
+
+    if not runs_without(railway, set, trip, request) { set = without(set, request) }
+  }
+
+  set
+}
+
+// Whether the train has a route once this request is withdrawn, and the others stay in force.
+pub fn runs_without(
+  railway: Railway,
+  in_force: Set<RequestId>,
+  trip: Trip,
+  request: RequestId,
+) -> Bool {
+  claim result == is_needed(railway, in_force, trip, request)
+
+  fastest_route(railway, without(in_force, request), trip) is not none
+}
+
+fn without(take set: Set<RequestId>, request: RequestId) -> Set<RequestId> {
+  _ = set.swap_remove(request)
+  set
+}
