@@ -25,9 +25,17 @@ pub data Closures {
 
 pub fn Closures.on(self, section: SectionId) -> [Closure] { @by_section.get(section) else [] }
 
+// The requests that close anything while trains run.
 pub fn Closures.all_requests(self) -> Set<RequestId> {
+  claim every section: SectionId {
+    every closure in @on(section) { result.has(closure.request) }
+  }
+
   var all = Set<RequestId>()
-  for id: RequestId, _ in @requests { all.add(id) }
+  for _, closures in @by_section {
+    for closure in closures { all.add(closure.request) }
+  }
+
   all
 }
 

@@ -1,0 +1,110 @@
+// Decides what becomes of each train if every request goes ahead.
+import ./blocking { blocking_sets, is_blocking_set, is_needed, runs_without }
+import ./closures { RequestId }
+import ./routes { Leg, Railway, Trip, is_open, is_route, obstacles, strands }
+import ./search { fastest_route }
+import ./timetable { Train }
+
+pub type Verdict = as_planned | diverted(Diversion) | stranded(Blockage)
+
+pub data Diversion {
+  legs: List<Leg>,
+  causes: Set<RequestId>,  // the requests that are in the way of the plan
+}
+
+pub data Blockage {
+  sets: List<Set<RequestId>>,
+  remedies: Set<RequestId>,  // the train runs if any one of these is withdrawn, and nothing else is
+}
+
+// Returns a verdict for each train, in the same order.
+pub fn advise(railway: Railway, trains: [Train]) -> List<Verdict> {
+  claim result.size == trains.size
+  claim every i, verdict in result {
+    is_right(railway, railway.closures.all_requests(), trains[i], verdict)
+  }
+
+  claim every i, verdict in result {
+    if verdict is :diverted(diversion) {
+      every leg in diversion.legs { not is_dangerous(railway, trains[i], leg) }
+    }
+  }
+
+  in_force = railway.closures.all_requests()
+  trains.map(train => judge(railway, in_force, train))
+}
+
+// At some moment the train shares the section with a crew, or it's electric and has no wire.
+spec fn is_dangerous(railway: Railway, train: Train, leg: Leg) -> Bool {
+  meets_crew = any closure in railway.closures.on(leg.section) {
+    any moment: Moment {
+      leg.enters <= moment < leg.leaves and closure.window.start <= moment < closure.window.end
+    }
+  }
+
+  has_wire = railway.track.sections.get(Int(leg.section)) is some(section) and section.is_wired
+  meets_crew or (train.trip.traction is :electric and not has_wire)
+}
+
+spec fn is_right(
+  railway: Railway,
+  in_force: Set<RequestId>,
+  train: Train,
+  verdict: Verdict,
+) -> Bool {
+  is_plan_open = every leg in train.plan { is_open(railway.closures, in_force, leg) }
+  match verdict {
+    :as_planned => is_plan_open
+    :diverted(diversion) =>
+      not is_plan_open and is_route(railway, in_force, train.trip, diversion.legs)
+    :stranded(blockage) =>
+      strands(railway, in_force, train.trip) and explains(railway, in_force, train.trip, blockage)
+  }
+}
+
+spec fn explains(
+  railway: Railway,
+  in_force: Set<RequestId>,
+  trip: Trip,
+  blockage: Blockage,
+) -> Bool {
+  blockage.sets.size > 0
+    and (every set in blockage.sets { is_blocking_set(railway, set, trip) })
+    and every request: RequestId {
+      blockage.remedies.has(request) == is_needed(railway, in_force, trip, request)
+    }
+}
+
+fn judge(railway: Railway, in_force: Set<RequestId>, train: Train) -> Verdict {
+  claim is_right(railway, in_force, train, result)
+
+  causes = obstacles(railway.closures, in_force, train.plan)
+  if causes.is_empty() { return :as_planned }
+  legs = fastest_route(railway, in_force, train.trip)
+    else return :stranded(explain(railway, in_force, train.trip))
+  :diverted(Diversion { legs, causes })
+}
+
+fn explain(railway: Railway, in_force: Set<RequestId>, trip: Trip) -> Blockage {
+  proved require strands(railway, in_force, trip)
+  claim explains(railway, in_force, trip, result)
+
+  // A remedy has to be in every blocking set, so it's enough to try those in the first.
+  sets = blocking_sets(railway, in_force, trip)
+  prove sets.size > 0 and in_force.has_all(sets[0]) and strands(railway, sets[0], trip)
+  prove every request: RequestId {
+    if is_needed(railway, in_force, trip, request) { sets[0].has(request) }
+  }
+
+  candidates = sets[0]
+  var remedies = Set<RequestId>()
+  for request in candidates {
+    invariant every other: RequestId {
+      remedies.has(other) == (is_needed(railway, in_force, trip, other) and not _rest.has(other))
+    }
+
+    if runs_without(railway, in_force, trip, request) { remedies.add(request) }
+  }
+
+  Blockage { sets, remedies }
+}

@@ -1,0 +1,44 @@
+import ./model { Night }
+import ./samples { at, closed, read_night, train }
+
+fn verdict_with(lines: [Str]) -> Verdict {
+  advise(closed(lines), [train("T,electric,7.1.2027,22:00,A,ab +5 bc,30")])[0]
+}
+
+test "work that's over while the train stands at a station doesn't disturb it" {
+  expect verdict_with(["ab 22:10 04:00", "bc 21:00 22:15"]) is :as_planned
+}
+
+test "a request isn't a remedy if another would block the same line" {
+  expect verdict_with(["ab 21:00 04:00", "bc 21:00 04:00", "aw 21:00 04:00"]) is :stranded(blockage)
+    and blockage.remedies == Set.of([RequestId(2)])
+}
+
+fn minute(moment: Moment) -> Int { (moment - at("23:30")) / 1m }
+
+fn is_plan_open(night: Night, granted: [Int]) -> Bool {
+  leaves_stop = night.links[0].minutes + night.stop
+  night.can_enter(granted, 0, 0)
+    and night.can_enter(granted, 1, leaves_stop)
+    and night.can_enter(granted, 2, leaves_stop + night.links[1].minutes)
+}
+
+test "the verdict is the model's" (seed: u32) {
+  night = Night.from_seed(seed)
+  (railway, planned) = read_night(night)
+  granted = List.filled_by(model.request_count, request => request)
+  verdict = advise(railway, [planned])[0]
+  expect (verdict is :as_planned) == is_plan_open(night, granted)
+  expect (verdict is :stranded(_)) == (night.first_arrival(granted) is none)
+  match verdict {
+    :as_planned => {}
+    :diverted(diversion) => for leg in diversion.legs {
+      expect night.can_enter(granted, Int(leg.section), minute(leg.enters))
+      expect 0 <= minute(leg.enters) and minute(leg.leaves) <= night.deadline()
+    }
+    :stranded(blockage) => for request in granted {
+      expect blockage.remedies.has(RequestId(request))
+        == (night.first_arrival(granted.filter(other => other != request)) is not none)
+    }
+  }
+}
