@@ -38,6 +38,12 @@ fn read_train(row: Row, track: Track) -> Train {
   departs = czech_time.read_moment(calendar.read_date(row.date), row.departs)
   plan = read_plan(row.route, track, row.traction, origin, departs)
   last = plan.last() else fail mistake("the route has no sections")
+
+  // The fastest diversion for a round trip would be to stay at home.
+  if last.to == origin {
+    fail mistake("the route ends where it starts, so list it as two trains")
+  }
+
   deadline = last.leaves + row.max_delay * 1m
   if deadline >= end_of_calendar { fail mistake("the train could run past 29.12.9999") }
 

@@ -17,6 +17,7 @@ table BadRoute | route: Str                   | message: Str {
   unknown      | "ab bx"                      | "the track has no section \"bx\""
   broken       | "ab wc"                      | "section wc doesn't lead from B"
   unwired      | "ad dc"                      | "an electric train can't run on section ad, which isn't wired"
+  round_trip   | "ab ab"                      | "the route ends where it starts, so list it as two trains"
   stop_first   | "+5 ab"                      | "a stop has to be between two sections"
   stop_last    | "ab +5"                      | "a stop has to be between two sections"
   no_stop      | "ab +0 bc"                   | "\"+0\" isn't a stop of one or more minutes, such as +5"
