@@ -1,0 +1,117 @@
+// Words the verdicts for a dispatcher.
+import printf
+import unicode
+import ./advice { Blockage, Diversion, Verdict }
+import ./closures { Closures, RequestId }
+import ./czech_time { show, show_time }
+import ./routes { Leg, Railway }
+import ./timetable { Train }
+import ./track { Track }
+
+// Lists the stranded trains and then the diverted ones, each in order of departure.
+pub fn advisory(railway: Railway, trains: [Train], verdicts: [Verdict]) -> Text {
+  require trains.size == verdicts.size
+
+  var stranded = List<Text>(), diverted = List<Text>()
+  for i in List.filled_by(trains.size, i => i).sorted_by(i => trains[i].trip.departs) {
+    match verdicts[i] {
+      :as_planned => {}
+      :diverted(diversion) =>
+        diverted.push(paragraph(diverted_lines(railway, trains[i], diversion)))
+      :stranded(blockage) => stranded.push(paragraph(stranded_lines(railway, trains[i], blockage)))
+    }
+  }
+
+  requests = railway.closures.requests.size.with_noun("request", "requests")
+  as_planned = verdicts.count(verdict => verdict is :as_planned)
+  summary: List<Text> = [
+    "Advisory for {trains.size.with_noun("train", "trains")} and {requests}: "
+      + "{stranded.size} stranded, {diverted.size} diverted, {as_planned} as planned.\n",
+  ]
+
+  (summary + stranded + diverted).join("\n")
+}
+
+// Names come from the crews' files, so they mustn't be able to forge a line or drive the terminal.
+fn paragraph(lines: [Text]) -> Text {
+  lines.map(line => printf.replace_control_chars(line) + "\n").join("")
+}
+
+fn heading(track: Track, train: Train) -> Text {
+  trip = train.trip
+  "{train.name} ({trip.traction.name}), {show(trip.departs)} "
+    + "from {track.stations[trip.origin].name} to {track.stations[trip.destination].name}"
+}
+
+fn stranded_lines(railway: Railway, train: Train, blockage: Blockage) -> List<Text> {
+  var lines: List<Text> = [
+    "STRANDED {heading(railway.track, train)}",
+    "  No route arrives by {show(train.trip.deadline)}, {lateness(train, train.trip.deadline)}",
+  ]
+
+  for set in blockage.sets {
+    how = if set.size == 1 { "Blocked outright" } else { "Blocked together" }
+    lines.push("  {how} by: {names(railway.closures, set)}")
+  }
+
+  lines.push(
+    if blockage.remedies.is_empty() {
+      "  No single withdrawal frees it"
+    } else {
+      "  Freed by withdrawing any one of: {names(railway.closures, blockage.remedies)}"
+    }
+  )
+
+  lines
+}
+
+fn diverted_lines(railway: Railway, train: Train, diversion: Diversion) -> List<Text> {
+  arrives = arrival(diversion.legs)
+  lines: List<Text> = [
+    "DIVERTED {heading(railway.track, train)}",
+    "  Planned route closed by: {names(railway.closures, diversion.causes)}",
+    "  Arrives {show(arrives)}, {lateness(train, arrives)}",
+  ]
+
+  lines + itinerary(railway.track, train.trip.departs, diversion.legs)
+}
+
+fn itinerary(track: Track, departs: Moment, legs: [Leg]) -> List<Text> {
+  var rows = List<List<Text>>(), ready = departs
+  for leg in legs {
+    from = track.stations[leg.from].name
+    if ready < leg.enters {
+      rows.push([show_time(ready), show_time(leg.enters), "(wait)", from])
+    }
+
+    section = track.sections[leg.section].name
+    to = track.stations[leg.to].name
+    rows.push([show_time(leg.enters), show_time(leg.leaves), section, "{from} to {to}"])
+    ready = leg.leaves
+  }
+
+  unicode.format_table(rows, []).lines().map(line => "    {line}")
+}
+
+fn arrival(legs: [Leg]) -> Moment {
+  legs.last()?.leaves else panic("no trip ends where it starts")
+}
+
+fn lateness(train: Train, arrives: Moment) -> Text {
+  minutes = (arrives - arrival(train.plan)) / 1m
+  if minutes > 0 {
+    "{minutes} min late"
+  } else if minutes < 0 {
+    "{-minutes} min early"
+  } else {
+    "on time"
+  }
+}
+
+// Lists the requests in the order of their file.
+fn names(closures: Closures, ids: Set<RequestId>) -> Text {
+  ids.keys()
+    .sorted()
+    .map(id => "{closures.requests[id].name} ({closures.requests[id].crew})")
+    .join(", ")
+}

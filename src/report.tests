@@ -1,0 +1,42 @@
+import ./samples { closed, train }
+
+fn advisory_for(railway: Railway, rows: [Str]) -> Text {
+  trains = rows.map(row => train(row))
+  advisory(railway, trains, advice.advise(railway, trains))
+}
+
+test "trains are listed by departure, with each blocking set and each wait" {
+  railway = closed(["ab 21:00 23:00", "ab 21:30 22:30"])
+  rows = [
+    "1,diesel,7.1.2027,22:55,B,ab,5", "2,diesel,7.1.2027,22:00,A,ab,5",
+    "3,diesel,7.1.2027,21:00,A,ab,0",
+  ]
+  expect advisory_for(railway, rows) == """
+    Advisory for 3 trains and 2 requests: 2 stranded, 1 diverted, 0 as planned.
+
+    STRANDED 3 (diesel), 7.1.2027 21:00 from A to B
+      No route arrives by 7.1.2027 21:10, on time
+      Blocked outright by: V0 (crew)
+      Freed by withdrawing any one of: V0 (crew)
+
+    STRANDED 2 (diesel), 7.1.2027 22:00 from A to B
+      No route arrives by 7.1.2027 22:15, 5 min late
+      Blocked outright by: V1 (crew)
+      Blocked outright by: V0 (crew)
+      No single withdrawal frees it
+
+    DIVERTED 1 (diesel), 7.1.2027 22:55 from B to A
+      Planned route closed by: V0 (crew)
+      Arrives 7.1.2027 23:10, 5 min late
+        22:55  23:00  (wait)  B
+        23:00  23:10  ab      B to A
+
+    """
+}
+
+test "a crew's name can't forge a line" {
+  var railway = closed(["ab 21:00 23:00"])
+  railway.closures.requests[0].crew = "x\nDIVERTED\u{1b}[2J"
+  text = advisory_for(railway, ["1,diesel,7.1.2027,22:00,A,ab,0"])
+  expect text.contains("(x\u{fffd}DIVERTED\u{fffd}[2J)")
+}
