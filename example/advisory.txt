@@ -7,10 +7,12 @@ STRANDED Nex 60104 (electric), 8.1.2027 00:10 from Praha to Česká Třebová
 
 DIVERTED EN 443 (electric), 7.1.2027 22:00 from Praha to Česká Třebová
   Planned route closed by: V-101 (TO Kolín)
-  Arrives 7.1.2027 23:45, 5 min early
+  Arrives 7.1.2027 23:50, on time
     22:00  22:40  PHA-KO    Praha to Kolín
-    22:40  23:05  KO-PCE/2  Kolín to Pardubice
-    23:05  23:45  PCE-CT    Pardubice to Česká Třebová
+    22:40  22:42  (wait)    Kolín
+    22:42  23:07  KO-PCE/2  Kolín to Pardubice
+    23:07  23:10  (wait)    Pardubice
+    23:10  23:50  PCE-CT    Pardubice to Česká Třebová
 
 DIVERTED Pn 62011 (diesel), 8.1.2027 00:40 from Kolín to Pardubice
   Planned route closed by: V-101 (TO Kolín)

@@ -1,16 +1,14 @@
 // Decides what becomes of each train if every request goes ahead.
 import ./blocking { blocking_sets, is_blocking_set, is_needed, runs_without }
 import ./closures { RequestId }
+import ./diversions { Diversion }
 import ./routes { Leg, Railway, Trip, is_open, is_route, obstacles, strands }
-import ./search { fastest_route }
 import ./timetable { Train }
 
-pub type Verdict = as_planned | diverted(Diversion) | stranded(Blockage)
-
-pub data Diversion {
-  legs: List<Leg>,
-  causes: Set<RequestId>,  // the requests that are in the way of the plan
-}
+pub type Verdict =
+  | as_planned
+  | diverted(Diversion, causes: Set<RequestId>)  // with the requests that are in the plan's way
+  | stranded(Blockage)
 
 pub data Blockage {
   sets: List<Set<RequestId>>,
@@ -25,7 +23,7 @@ pub fn advise(railway: Railway, trains: [Train]) -> List<Verdict> {
   }
 
   claim every i, verdict in result {
-    if verdict is :diverted(diversion) {
+    if verdict is :diverted(diversion, _) {
       every leg in diversion.legs { not is_dangerous(railway, trains[i], leg) }
     }
   }
@@ -55,7 +53,7 @@ spec fn is_right(
   is_plan_open = every leg in train.plan { is_open(railway.closures, in_force, leg) }
   match verdict {
     :as_planned => is_plan_open
-    :diverted(diversion) =>
+    :diverted(diversion, _) =>
       not is_plan_open and is_route(railway, in_force, train.trip, diversion.legs)
     :stranded(blockage) =>
       strands(railway, in_force, train.trip) and explains(railway, in_force, train.trip, blockage)
@@ -80,9 +78,9 @@ fn judge(railway: Railway, in_force: Set<RequestId>, train: Train) -> Verdict {
 
   causes = obstacles(railway.closures, in_force, train.plan)
   if causes.is_empty() { return :as_planned }
-  legs = fastest_route(railway, in_force, train.trip)
+  diversion = diversions.find(railway, in_force, train)
     else return :stranded(explain(railway, in_force, train.trip))
-  :diverted(Diversion { legs, causes })
+  :diverted(diversion, causes)
 }
 
 fn explain(railway: Railway, in_force: Set<RequestId>, trip: Trip) -> Blockage {

@@ -32,7 +32,7 @@ test "the verdict is the model's" (seed: u32) {
   expect (verdict is :stranded(_)) == (night.first_arrival(granted) is none)
   match verdict {
     :as_planned => {}
-    :diverted(diversion) => for leg in diversion.legs {
+    :diverted(diversion, _) => for leg in diversion.legs {
       expect night.can_enter(granted, Int(leg.section), minute(leg.enters))
       expect 0 <= minute(leg.enters) and minute(leg.leaves) <= night.deadline()
     }

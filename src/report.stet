@@ -1,9 +1,10 @@
 // Words the verdicts for a dispatcher.
 import printf
 import unicode
-import ./advice { Blockage, Diversion, Verdict }
+import ./advice { Blockage, Verdict }
 import ./closures { Closures, RequestId }
 import ./czech_time { show, show_time }
+import ./diversions { Diversion }
 import ./routes { Leg, Railway }
 import ./timetable { Train }
 import ./track { Track }
@@ -16,8 +17,8 @@ pub fn advisory(railway: Railway, trains: [Train], verdicts: [Verdict]) -> Text 
   for i in List.filled_by(trains.size, i => i).sorted_by(i => trains[i].trip.departs) {
     match verdicts[i] {
       :as_planned => {}
-      :diverted(diversion) =>
-        diverted.push(paragraph(diverted_lines(railway, trains[i], diversion)))
+      :diverted(diversion, causes) =>
+        diverted.push(paragraph(diverted_lines(railway, trains[i], diversion, causes)))
       :stranded(blockage) => stranded.push(paragraph(stranded_lines(railway, trains[i], blockage)))
     }
   }
@@ -65,13 +66,23 @@ fn stranded_lines(railway: Railway, train: Train, blockage: Blockage) -> List<Te
   lines
 }
 
-fn diverted_lines(railway: Railway, train: Train, diversion: Diversion) -> List<Text> {
+fn diverted_lines(
+  railway: Railway,
+  train: Train,
+  diversion: Diversion,
+  causes: Set<RequestId>,
+) -> List<Text> {
   arrives = arrival(diversion.legs)
-  lines: List<Text> = [
+  var lines: List<Text> = [
     "DIVERTED {heading(railway.track, train)}",
-    "  Planned route closed by: {names(railway.closures, diversion.causes)}",
+    "  Planned route closed by: {names(railway.closures, causes)}",
     "  Arrives {show(arrives)}, {lateness(train, arrives)}",
   ]
+
+  missed = diversion.missed_stops.map(station => railway.track.stations[station].name)
+  if not missed.is_empty() {
+    lines.push("  Stops dropped or cut short: {missed.join(", ")}")
+  }
 
   lines + itinerary(railway.track, train.trip.departs, diversion.legs)
 }

@@ -40,3 +40,8 @@ test "a crew's name can't forge a line" {
   text = advisory_for(railway, ["1,diesel,7.1.2027,22:00,A,ab,0"])
   expect text.contains("(x\u{fffd}DIVERTED\u{fffd}[2J)")
 }
+
+test "a stop that's lost is named" {
+  text = advisory_for(closed(["ab 21:00 04:00"]), ["1,diesel,7.1.2027,22:00,A,ab +5 bc,0"])
+  expect text.contains("  Arrives 7.1.2027 22:24, 1 min early\n  Stops dropped or cut short: B\n")
+}

@@ -1,10 +1,12 @@
 // What a route is, and the rules that every route has to keep.
 import ./closures { Closures, RequestId }
-import ./track { SectionId, StationId, Track }
+import ./track { Section, SectionId, StationId, Track }
 
 pub data Railway { track: Track, closures: Closures }
 
 pub type Traction = electric | diesel
+
+pub fn Traction.can_use(self, section: Section) -> Bool { self is :diesel or section.is_wired }
 
 // What any route for a train has to achieve.
 pub data Trip {

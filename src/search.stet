@@ -185,7 +185,7 @@ fn earliest_leg(
   }
 
   section = railway.track.sections[id]
-  if trip.traction is :electric and not section.is_wired { return none }
+  if not trip.traction.can_use(section) { return none }
   to = try section.far_end(from)
   enters = first_gap(railway.closures.on(id), in_force, ready, section.running_time)
   leaves = enters + section.running_time

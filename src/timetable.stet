@@ -10,6 +10,20 @@ import ./windows { Window }
 
 pub data Train { name: Text, trip: Trip, plan: List<Leg> } where not plan.is_empty()
 
+pub data Stop { station: StationId, length: Duration, departs: Moment } where length > 0s
+
+pub fn Train.stops(self) -> List<Stop> {
+  var stops = List<Stop>()
+  for i in 1..@plan.size {
+    length = @plan[i].enters - @plan[i - 1].leaves
+    if length > 0s {
+      stops.push(Stop { station: @plan[i].from, length, departs: @plan[i].enters })
+    }
+  }
+
+  stops
+}
+
 type Minutes = Int where it >= 0
 
 data Row {
@@ -70,7 +84,7 @@ fn read_plan(
     section = track.sections[id]
     to = section.far_end(station)
       else fail mistake("section {word} doesn't lead from {track.stations[station].name}")
-    if traction is :electric and not section.is_wired {
+    if not traction.can_use(section) {
       fail mistake("an electric train can't run on section {word}, which isn't wired")
     }
 

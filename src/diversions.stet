@@ -1,0 +1,120 @@
+// Chooses a diversion that stays close to the plan. The fastest route alone would run through every
+// stop, and could swap tracks on a double line for no reason.
+import ./closures { RequestId }
+import ./routes { Leg, Railway, Trip, fits_track, is_open, is_route, strands }
+import ./search { fastest_route }
+import ./timetable { Stop, Train }
+import ./track { StationId }
+
+pub data Diversion { legs: List<Leg>, missed_stops: List<StationId> }
+
+pub fn find(railway: Railway, in_force: Set<RequestId>, train: Train) -> Diversion? {
+  claim if result is some(diversion) { is_route(railway, in_force, train.trip, diversion.legs) }
+  claim (result is none) == strands(railway, in_force, train.trip)
+
+  // The train gets to its latest stop by `done`, and can finish the rest of its trip by `onward`.
+  var done = List<Leg>(), rest = train.trip, missed_stops = List<StationId>()
+  var onward = try fastest_route(railway, in_force, rest)
+  for stop in train.stops() {
+    invariant leads_to(railway, in_force, train.trip, done, rest)
+    invariant is_route(railway, in_force, rest, onward)
+
+    call = call_at(railway, in_force, rest, stop) else {
+      missed_stops.push(stop.station)
+      continue
+    }
+
+    proof join_routes(
+      railway,
+      in_force,
+      up_to(train.trip, call.rest),
+      done,
+      up_to(rest, call.rest),
+      call.approach,
+    )
+    done.extend(call.approach)
+    rest = call.rest
+    onward = call.onward
+  }
+
+  proof join_routes(railway, in_force, train.trip, done, rest, onward)
+  Diversion { legs: prefer_plan(railway, in_force, train, done + onward), missed_stops }
+}
+
+// How a train gets to a stop, what's then left of its trip, and a route for that.
+data Call { approach: List<Leg>, rest: Trip, onward: List<Leg> }
+
+// Returns none if the train can't make the stop and still finish its trip.
+fn call_at(railway: Railway, in_force: Set<RequestId>, trip: Trip, stop: Stop) -> Call? {
+  claim if result is some(call) {
+    leads_to(railway, in_force, trip, call.approach, call.rest)
+      and is_route(railway, in_force, call.rest, call.onward)
+  }
+
+  approach = try fastest_route(railway, in_force, Trip { ..trip, destination: stop.station })
+
+  // A train that has reached its destination doesn't turn back for a stop.
+  if approach.any(leg => leg.from == trip.destination) { return none }
+
+  arrives = approach.map(leg => leg.leaves).max() else trip.departs
+  rest = Trip { ..trip, origin: stop.station, departs: max(arrives + stop.length, stop.departs) }
+  Call { approach, rest, onward: try fastest_route(railway, in_force, rest) }
+}
+
+fn prefer_plan(railway: Railway, in_force: Set<RequestId>, train: Train, legs: [Leg]) -> List<Leg> {
+  proved require is_route(railway, in_force, train.trip, legs)
+  claim is_route(railway, in_force, train.trip, result)
+
+  legs.map(leg => on_planned_section(railway, in_force, train, leg))
+}
+
+// Moves a leg to a section of the plan, if one would serve at the very same times.
+fn on_planned_section(railway: Railway, in_force: Set<RequestId>, train: Train, leg: Leg) -> Leg {
+  claim result == Leg { ..leg, section: result.section }
+  claim result == leg
+    or (fits_track(railway.track, train.trip.traction, result)
+      and is_open(railway.closures, in_force, result))
+
+  for planned in train.plan {
+    section = railway.track.sections[planned.section]
+    serves = section.far_end(leg.from) == leg.to
+      and leg.enters + section.running_time == leg.leaves
+      and train.trip.traction.can_use(section)
+      and not railway.closures.on(planned.section)
+        .any(closure => closure.blocks(in_force, leg.enters, leg.leaves))
+    if serves { return Leg { ..leg, section: planned.section } }
+  }
+
+  leg
+}
+
+// The part of a trip that comes before the rest.
+spec fn up_to(trip: Trip, rest: Trip) -> Trip {
+  Trip { ..trip, destination: rest.origin, deadline: rest.departs }
+}
+
+// After these legs, `rest` is what remains of the trip.
+spec fn leads_to(
+  railway: Railway,
+  in_force: Set<RequestId>,
+  trip: Trip,
+  legs: [Leg],
+  rest: Trip,
+) -> Bool {
+  rest == Trip { ..trip, origin: rest.origin, departs: rest.departs }
+    and trip.departs <= rest.departs <= trip.deadline
+    and is_route(railway, in_force, up_to(trip, rest), legs)
+}
+
+proof fn join_routes(
+  railway: Railway,
+  in_force: Set<RequestId>,
+  trip: Trip,
+  first: [Leg],
+  rest: Trip,
+  second: [Leg],
+) {
+  require leads_to(railway, in_force, trip, first, rest)
+    and is_route(railway, in_force, rest, second)
+  claim is_route(railway, in_force, trip, first + second)
+}

@@ -1,0 +1,46 @@
+import ./closures { Closures }
+import ./samples { closures_header, trains_header }
+import ./czech_time { show_time }
+import ./timetable
+import ./track { Track }
+
+// A double line A - B - C - D, with a slow bypass from A to C.
+const double_line = """
+  section,from,to,minutes,wired
+  ab1,A,B,10,yes
+  ab2,A,B,10,yes
+  bc1,B,C,10,yes
+  bc2,B,C,10,yes
+  cd1,C,D,10,yes
+  cd2,C,D,10,yes
+  ac,A,C,25,yes
+  """
+
+// The train leaves A at 22:00, and the sections are closed from 21:00.
+fn diversion(route: Str, max_delay: Int, closed: Str, until: Str) -> Text {
+  track = Track.read(double_line)
+  trains = timetable.read("{trains_header}T,electric,7.1.2027,22:00,A,{route},{max_delay}", track)
+  rows = closed.words().map(section => "V,crew,{section},7.1.2027,,21:00,{until}\n").join("")
+  closures = Closures.read("{closures_header}{rows}", track, timetable.period(trains))
+  found = find(Railway { track, closures }, closures.all_requests(), trains[0]) else return "none"
+  legs = found.legs.map(leg => "{track.sections[leg.section].name} {show_time(leg.enters)}")
+  (legs + found.missed_stops.map(station => "misses {track.stations[station].name}")).join(", ")
+}
+
+test "a train keeps its stops, and changes track only where it has to" {
+  expect diversion("ab2 +2 bc2 +3 cd2", 0, "bc2", "04:00") == "ab2 22:00, bc1 22:12, cd2 22:25"
+}
+
+test "a late train makes its full stops while its allowed delay lasts" {
+  route = "ab1 +2 bc1 +3 cd1"
+  expect diversion(route, 4, "ab1 ab2 ac", "22:04") == "ab1 22:04, bc1 22:16, cd1 22:29"
+  expect diversion(route, 3, "ab1 ab2 ac", "22:04") == "ab1 22:04, bc1 22:16, cd1 22:26, misses C"
+}
+
+test "a train that bypasses one stop doesn't leave the next one early" {
+  expect diversion("ab1 +20 bc1 +3 cd1", 0, "bc1 bc2", "04:00") == "ac 22:00, cd1 22:43, misses B"
+}
+
+test "a train doesn't run through its destination to reach a stop" {
+  expect diversion("ab1 +2 bc1", 60, "ab1 ab2", "04:00") == "ac 22:00, misses B"
+}
