@@ -27,7 +27,8 @@ pub fn advisory(railway: Railway, trains: [Train], verdicts: [Verdict]) -> Text 
   as_planned = verdicts.count(verdict => verdict is :as_planned)
   summary: List<Text> = [
     "Advisory for {trains.size.with_noun("train", "trains")} and {requests}: "
-      + "{stranded.size} stranded, {diverted.size} diverted, {as_planned} as planned.\n",
+      + "{stranded.size.with_commas()} stranded, {diverted.size.with_commas()} diverted, "
+      + "{as_planned.with_commas()} as planned.\n",
   ]
 
   (summary + stranded + diverted).join("\n")

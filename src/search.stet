@@ -187,10 +187,9 @@ fn earliest_leg(
   section = railway.track.sections[id]
   if not trip.traction.can_use(section) { return none }
   to = try section.far_end(from)
-  enters = first_gap(railway.closures.on(id), in_force, ready, section.running_time)
-  leaves = enters + section.running_time
-  if leaves > trip.deadline { return none }
-  Leg { section: id, from, to, enters, leaves }
+  closures = railway.closures.on(id)
+  enters = try first_gap(closures, in_force, ready, section.running_time, trip.deadline)
+  Leg { section: id, from, to, enters, leaves: enters + section.running_time }
 }
 
 spec fn is_gap(
@@ -207,19 +206,26 @@ spec fn is_gap(
 }
 
 // The start of the first gap of this length between the closures, which may be in any order.
+// Stopping at the deadline matters, since a closure around the clock has no gap for months.
 fn first_gap(
   closures: [Closure],
   in_force: Set<RequestId>,
   ready: Moment,
   length: Duration,
-) -> Moment {
-  claim ready <= result and is_gap(closures, in_force, result, length)
+  deadline: Moment,
+) -> Moment? {
+  claim if result is some(start) {
+    ready <= start and start + length <= deadline and is_gap(closures, in_force, start, length)
+  }
+
   claim every other: Moment {
-    if ready <= other < result { not is_gap(closures, in_force, other, length) }
+    if ready <= other and other + length <= deadline and is_gap(closures, in_force, other, length) {
+      result is some(start) and start <= other
+    }
   }
 
   var start = ready
-  loop {
+  while start + length <= deadline {
     invariant ready <= start
     invariant every other: Moment {
       if ready <= other < start { not is_gap(closures, in_force, other, length) }
@@ -229,6 +235,8 @@ fn first_gap(
       else return start
     start = closure.window.end
   }
+
+  none
 }
 
 // Once nothing is queued, the search has kept up with any route, so it would have met the

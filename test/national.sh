@@ -1,0 +1,47 @@
+#!/bin/sh
+# Runs a railway of about the Czech network's size: 3,000 stations, 10,000 trains spread over a
+# year, and 950 requests that never end. The answer is known from how it's laid out.
+set -eu
+
+# Fifty wired lines of sixty stations, with unwired links between neighboring lines.
+awk 'BEGIN {
+  print "section,from,to,minutes,wired"
+  for (y = 0; y < 50; y++) for (x = 0; x < 60; x++) {
+    if (x < 59) printf "line%d.%d,%d.%d,%d.%d,5,yes\n", y, x, y, x, y, x + 1
+    if (y < 49) printf "link%d.%d,%d.%d,%d.%d,5,no\n", y, x, y, x, y + 1, x
+  }
+}' > track.csv
+
+# Each line has 100 electric trains and 100 diesels, which run its whole length.
+awk 'BEGIN {
+  print "train,traction,date,departs,from,route,max_delay"
+  for (y = 0; y < 50; y++) {
+    route = ""
+    for (x = 0; x < 59; x++) route = route (x % 10 == 5 ? " +2" : "") " line" y "." x
+    for (n = 0; n < 200; n++) {
+      traction = n % 2 ? "diesel" : "electric"
+      printf "T%d.%d,%s,%d.%d.2027,22:00,%d.0,%s,30\n", y, n, traction, n % 25 + 1, n % 12 + 1, y, route
+    }
+  }
+}' > trains.csv
+
+# On every other line, two crews close the middle section one after the other, and a train could wait
+# for either alone. The other requests close links that nobody needs, around the clock.
+awk 'BEGIN {
+  print "request,crew,section,first_date,last_date,from,until"
+  for (y = 0; y < 50; y += 2) {
+    printf "early%d,crew,line%d.30,1.1.2027,31.12.9999,22:00,00:50\n", y, y
+    printf "late%d,crew,line%d.30,1.1.2027,31.12.9999,00:50,04:00\n", y, y
+  }
+  for (y = 0; y < 45; y++) for (x = 0; x < 20; x++)
+    printf "other%d.%d,crew,link%d.%d,1.1.2027,31.12.9999,00:00,24:00\n", y, x, y, x
+}' > closures.csv
+
+code=0
+"$PROGRAM" track.csv trains.csv closures.csv > out || code=$?
+[ "$code" = 1 ]
+summary="Advisory for 10,000 trains and 950 requests: 2,500 stranded, 2,500 diverted, 5,000 as planned."
+[ "$(head -n 1 out)" = "$summary" ]
+[ "$(grep -c '^  Blocked' out)" = 2500 ]
+[ "$(grep -c '^  Blocked together by: early\([0-9]*\) (crew), late\1 (crew)$' out)" = 2500 ]
+[ "$(grep -c '^  Arrives .*, 10 min late$' out)" = 2500 ]
