@@ -3,7 +3,7 @@
 ## Open questions
 - **Does "removing any one closure frees it" count the requests outside the set?** It can't always: a
   train may be blocked twice over, and then no set would qualify. So a blocking set is judged with
-  only its own requests in force.
+  only its own requests in force, and a separate line says which withdrawals free the train outright.
 - **Does a diversion have to make the planned stops?** The spec names only electrification and delay,
   so it doesn't. A train is stranded only if it can't reach its last station in time.
 - **Which date does a window of 01:00 to 04:00 carry?** The date on which it starts, and not that of
@@ -19,3 +19,21 @@
 6. No train whose plan runs into a closure is left off the list.
 7. A window means what the crew wrote: a date that doesn't exist is refused, and a window that
    crosses midnight ends the next morning.
+
+## Other rules
+- A train may leave a section in the minute that it closes, and enter in the minute that it opens. There's no margin.
+- Closures cover sections, and never stations. A section takes every train the same time.
+- If a clock change skips or repeats the time at either end of a window, the window covers both readings.
+- A departure in the skipped hour is refused. One in the repeated hour is written `02:30 CEST` or `02:30 CET`.
+- These are refused as doubtful: a year of under four digits, a time such as `22:3`, and a window with equal ends.
+- A plan is refused if it doesn't join up, puts an electric train on unwired track, ends where it
+  starts, or could run past 29.12.9999.
+- The first mistake in any file stops the run, and no list is printed.
+- Names have to match exactly, apart from spaces around them. Headers ignore case, and extra columns are ignored.
+- A train whose plan is open keeps it. One that only has to wait is listed as diverted.
+- A diversion is planned from the train's origin. It keeps each stop in turn, in full and without
+  leaving it early, if the train can still arrive in time, and takes the fastest way between them. It doesn't
+  pass its destination to reach a stop. It may arrive early.
+- A train's blocking sets share no request, and the requests outside them can't strand it among
+  themselves. Sets that overlap those listed aren't shown.
+- Stranded trains come first and then diverted ones, each in order of departure.
