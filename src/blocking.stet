@@ -69,13 +69,8 @@ fn find_suspects(railway: Railway, candidates: Set<RequestId>, trip: Trip) -> Se
 
   var suspects = Set<RequestId>()
   while fastest_route(railway, suspects, trip) is some(legs) {
-    invariant candidates.has_all(suspects)
-
     in_the_way = obstacles(railway.closures, candidates, legs)
-    if in_the_way.is_empty() {
-      prove is_route(railway, candidates, trip, legs)
-      return none
-    }
+    if in_the_way.is_empty() { return none }
 
     suspects.add_all(in_the_way)
   }

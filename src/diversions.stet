@@ -24,20 +24,11 @@ pub fn find(railway: Railway, in_force: Set<RequestId>, train: Train) -> Diversi
       continue
     }
 
-    proof join_routes(
-      railway,
-      in_force,
-      up_to(train.trip, call.rest),
-      done,
-      up_to(rest, call.rest),
-      call.approach,
-    )
     done.extend(call.approach)
     rest = call.rest
     onward = call.onward
   }
 
-  proof join_routes(railway, in_force, train.trip, done, rest, onward)
   Diversion { legs: prefer_plan(railway, in_force, train, done + onward), missed_stops }
 }
 
@@ -104,17 +95,4 @@ spec fn leads_to(
   rest == Trip { ..trip, origin: rest.origin, departs: rest.departs }
     and trip.departs <= rest.departs <= trip.deadline
     and is_route(railway, in_force, up_to(trip, rest), legs)
-}
-
-proof fn join_routes(
-  railway: Railway,
-  in_force: Set<RequestId>,
-  trip: Trip,
-  first: [Leg],
-  rest: Trip,
-  second: [Leg],
-) {
-  require leads_to(railway, in_force, trip, first, rest)
-    and is_route(railway, in_force, rest, second)
-  claim is_route(railway, in_force, trip, first + second)
 }

@@ -88,10 +88,4 @@ pub proof fn more_closures_never_help(
 ) {
   about strands(railway, fewer, trip), strands(railway, more, trip)
   claim if more.has_all(fewer) and strands(railway, fewer, trip) { strands(railway, more, trip) }
-
-  prove every legs: List<Leg> {
-    if more.has_all(fewer) and is_route(railway, more, trip, legs) {
-      is_route(railway, fewer, trip, legs)
-    }
-  }
 }

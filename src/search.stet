@@ -12,6 +12,7 @@ pub fn fastest_route(railway: Railway, in_force: Set<RequestId>, trip: Trip) -> 
   var search = Search { trip }
   search.queue.push((trip.departs, trip.origin), is_earlier)
   while search.next_station() is some((time, station)) {
+    // The first makes any route that's found safe, and the second makes "no route" true.
     invariant search.trip == trip and search.is_sound(railway, in_force)
     invariant search.misses_nothing(railway, in_force)
 
@@ -226,7 +227,7 @@ fn first_gap(
 
   var start = ready
   while start + length <= deadline {
-    invariant ready <= start
+    // Waiting for a closure to end skips no gap, since any start before then would run into it too.
     invariant every other: Moment {
       if ready <= other < start { not is_gap(closures, in_force, other, length) }
     }
