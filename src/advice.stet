@@ -2,7 +2,7 @@
 import ./blocking { blocking_sets, is_blocking_set, is_needed, runs_without }
 import ./closures { RequestId }
 import ./diversions { Diversion }
-import ./routes { Leg, Railway, Trip, is_open, is_route, obstacles, strands }
+import ./routes { Leg, Railway, Trip, is_in_the_way, is_open, is_route, obstacles, strands }
 import ./timetable { Train }
 
 pub type Verdict =
@@ -20,6 +20,15 @@ pub fn advise(railway: Railway, trains: [Train]) -> List<Verdict> {
   claim result.size == trains.size
   claim every i, verdict in result {
     is_right(railway, railway.closures.all_requests(), trains[i], verdict)
+  }
+
+  // A diversion is put down to all the requests in the plan's way, and to no other.
+  claim every i, verdict in result {
+    if verdict is :diverted(_, causes) {
+      every request: RequestId {
+        causes.has(request) == is_in_the_way(railway.closures, request, trains[i].plan)
+      }
+    }
   }
 
   claim every i, verdict in result {
@@ -75,6 +84,12 @@ spec fn explains(
 
 fn judge(railway: Railway, in_force: Set<RequestId>, train: Train) -> Verdict {
   claim is_right(railway, in_force, train, result)
+  claim if result is :diverted(_, causes) {
+    every request: RequestId {
+      causes.has(request)
+        == (in_force.has(request) and is_in_the_way(railway.closures, request, train.plan))
+    }
+  }
 
   causes = obstacles(railway.closures, in_force, train.plan)
   if causes.is_empty() { return :as_planned }

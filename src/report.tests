@@ -34,6 +34,16 @@ test "trains are listed by departure, with each blocking set and each wait" {
     """
 }
 
+test "a diversion is put down to every request in the plan's way, and to no other" {
+  // V0 closes a possible detour, and V2 is over before the train reaches its section.
+  railway = closed([
+    "ad 21:00 04:00", "bc 21:00 04:00", "bc 21:00 22:10", "ab 22:09 22:30", "ab 21:00 22:01",
+  ])
+
+  text = advisory_for(railway, ["1,diesel,7.1.2027,22:00,A,ab bc,30"])
+  expect text.contains("\n  Planned route closed by: V1 (crew), V3 (crew), V4 (crew)\n")
+}
+
 test "a crew's name can't forge a line" {
   var railway = closed(["ab 21:00 23:00"])
   railway.closures.requests[0].crew = "x\nDIVERTED\u{1b}[2J"

@@ -1,5 +1,5 @@
 // What a route is, and the rules that every route has to keep.
-import ./closures { Closures, RequestId }
+import ./closures { Closure, Closures, RequestId }
 import ./track { Section, SectionId, StationId, Track }
 
 pub data Railway { track: Track, closures: Closures }
@@ -27,6 +27,17 @@ pub spec fn is_open(closures: Closures, in_force: Set<RequestId>, leg: Leg) -> B
     if in_force.has(closure.request) {
       leg.leaves <= closure.window.start or closure.window.end <= leg.enters
     }
+  }
+}
+
+// The request closes a section while one of these legs is on it.
+pub spec fn is_in_the_way(closures: Closures, request: RequestId, legs: [Leg]) -> Bool {
+  any leg in legs { overlaps(closures.on(leg.section), request, leg) }
+}
+
+spec fn overlaps(nights: [Closure], request: RequestId, leg: Leg) -> Bool {
+  any night in nights {
+    night.request == request and night.window.start < leg.leaves and leg.enters < night.window.end
   }
 }
 
@@ -68,11 +79,26 @@ pub spec fn strands(railway: Railway, in_force: Set<RequestId>, trip: Trip) -> B
 // The requests in force that close a section while one of these legs is on it.
 pub fn obstacles(closures: Closures, in_force: Set<RequestId>, legs: [Leg]) -> Set<RequestId> {
   claim result.is_empty() == every leg in legs { is_open(closures, in_force, leg) }
-  claim in_force.has_all(result)
+  claim every request: RequestId {
+    result.has(request) == (in_force.has(request) and is_in_the_way(closures, request, legs))
+  }
 
   var found = Set<RequestId>()
-  for leg in legs {
-    for closure in closures.on(leg.section) {
+  for done, leg in legs {
+    invariant every request: RequestId {
+      found.has(request)
+        == (in_force.has(request) and is_in_the_way(closures, request, legs[..done]))
+    }
+
+    spec earlier = found
+    for tried, closure in closures.on(leg.section) {
+      invariant every request: RequestId {
+        found.has(request)
+          == (earlier.has(request)
+            or (in_force.has(request)
+              and overlaps(closures.on(leg.section)[..tried], request, leg)))
+      }
+
       if closure.blocks(in_force, leg.enters, leg.leaves) { found.add(closure.request) }
     }
   }
