@@ -76,7 +76,11 @@ spec fn explains(
   blockage: Blockage,
 ) -> Bool {
   blockage.sets.size > 0
-    and (every set in blockage.sets { is_blocking_set(railway, set, trip) })
+    and (every set in blockage.sets {
+      is_blocking_set(railway, set, trip) and in_force.has_all(set)
+    })
+    and blocking.share_no_request(blockage.sets)
+    and blocking.leave_nothing_out(railway, in_force, trip, blockage.sets)
     and every request: RequestId {
       blockage.remedies.has(request) == is_needed(railway, in_force, trip, request)
     }

@@ -14,6 +14,14 @@ test "a request isn't a remedy if another would block the same line" {
     and blockage.remedies == Set.of([RequestId(2)])
 }
 
+test "a train that's blocked three times over gets all three sets" {
+  lines = ["ab", "aw", "bc", "wc", "ab", "wc"].map(section => "{section} 21:00 04:00")
+  :stranded(blockage) = verdict_with(lines.map(line => line[..])) else panic("it has no route")
+  expect blockage.sets.size == 3 and blockage.remedies.is_empty()
+  expect blockage.sets.flat_map(set => set.map(request => Int(request))).sorted()
+    == [0, 1, 2, 3, 4, 5]
+}
+
 fn minute(moment: Moment) -> Int { (moment - at("23:30")) / 1m }
 
 fn is_plan_open(night: Night, granted: [Int]) -> Bool {

@@ -20,6 +20,28 @@ pub spec fn is_needed(
   }
 }
 
+pub spec fn share_no_request(sets: [Set<RequestId>]) -> Bool {
+  every i, set in sets {
+    every j in 0..i {
+      every request in set { not sets[j].has(request) }
+    }
+  }
+}
+
+// The requests that aren't named in these sets can't strand the train among themselves.
+pub spec fn leave_nothing_out(
+  railway: Railway,
+  in_force: Set<RequestId>,
+  trip: Trip,
+  sets: [Set<RequestId>],
+) -> Bool {
+  every others: Set<RequestId> {
+    if in_force.has_all(others) and strands(railway, others, trip) {
+      any set in sets { set.has_any(others) }
+    }
+  }
+}
+
 // Returns blocking sets that share no request. Sets that overlap these are left out, since there
 // can be exponentially many.
 pub fn blocking_sets(
@@ -31,12 +53,7 @@ pub fn blocking_sets(
     is_blocking_set(railway, set, trip) and in_force.has_all(set)
   }
 
-  // The requests that aren't named can't strand the train among themselves.
-  claim every others: Set<RequestId> {
-    if in_force.has_all(others) and strands(railway, others, trip) {
-      any set in result { set.has_any(others) }
-    }
-  }
+  claim share_no_request(result) and leave_nothing_out(railway, in_force, trip, result)
 
   var sets = List<Set<RequestId>>(), unnamed = copy in_force
   while find_suspects(railway, unnamed, trip) is some(suspects) {
@@ -47,6 +64,11 @@ pub fn blocking_sets(
 
     invariant every request in in_force {
       unnamed.has(request) or any set in sets { set.has(request) }
+    }
+
+    invariant share_no_request(sets)
+    invariant every set in sets {
+      every request in set { not unnamed.has(request) }
     }
 
     set = drop_needless(railway, suspects, trip)
