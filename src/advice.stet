@@ -17,6 +17,7 @@ pub data Blockage {
 
 // Returns a verdict for each train, in the same order.
 pub fn advise(railway: Railway, trains: [Train]) -> List<Verdict> {
+  proved require every train in trains { train.fits(railway.track) }
   claim result.size == trains.size
   claim every i, verdict in result {
     is_right(railway, railway.closures.all_requests(), trains[i], verdict)
@@ -32,13 +33,19 @@ pub fn advise(railway: Railway, trains: [Train]) -> List<Verdict> {
   }
 
   claim every i, verdict in result {
-    if verdict is :diverted(diversion, _) {
-      every leg in diversion.legs { not is_dangerous(railway, trains[i], leg) }
-    }
+    every leg in legs_to_run(trains[i], verdict) { not is_dangerous(railway, trains[i], leg) }
   }
 
   in_force = railway.closures.all_requests()
   trains.map(train => judge(railway, in_force, train))
+}
+
+spec fn legs_to_run(train: Train, verdict: Verdict) -> [Leg] {
+  match verdict {
+    :as_planned => train.plan
+    :diverted(diversion, _) => diversion.legs
+    :stranded(_) => []
+  }
 }
 
 // At some moment the train shares the section with a crew, or it's electric and has no wire.
@@ -61,7 +68,7 @@ spec fn is_right(
 ) -> Bool {
   is_plan_open = every leg in train.plan { is_open(railway.closures, in_force, leg) }
   match verdict {
-    :as_planned => is_plan_open
+    :as_planned => is_route(railway, in_force, train.trip, train.plan)
     :diverted(diversion, _) =>
       not is_plan_open and is_route(railway, in_force, train.trip, diversion.legs)
     :stranded(blockage) =>
@@ -87,6 +94,7 @@ spec fn explains(
 }
 
 fn judge(railway: Railway, in_force: Set<RequestId>, train: Train) -> Verdict {
+  proved require train.fits(railway.track)
   claim is_right(railway, in_force, train, result)
   claim if result is :diverted(_, causes) {
     every request: RequestId {

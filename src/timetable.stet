@@ -4,11 +4,25 @@ import time { Date }
 import ./calendar
 import ./czech_time
 import ./input { Name, mistake }
-import ./routes { Leg, Traction, Trip }
+import ./routes { Leg, Traction, Trip, fits_track, makes_trip }
 import ./track { StationId, Track }
 import ./windows { Window }
 
-pub data Train { name: Text, trip: Trip, plan: List<Leg> } where not plan.is_empty()
+pub type Train {
+  pub readonly name: Text,
+  pub readonly trip: Trip,
+  pub readonly plan: List<Leg>,
+  pub readonly max_delay: Duration,
+} where not plan.is_empty()
+  // Verdicts are about the trip, so it has to be the one that the plan makes.
+  claim makes_trip(@trip, @plan) and @trip.origin != @trip.destination
+  claim @trip.departs == @plan[0].enters
+  claim @trip.deadline == @plan[@plan.size - 1].leaves + @max_delay
+
+// The train could follow its plan if nothing were closed.
+pub spec fn Train.fits(self, track: Track) -> Bool {
+  every leg in @plan { fits_track(track, @trip.traction, leg) }
+}
 
 pub data Stop { station: StationId, length: Duration, departs: Moment } where length > 0s
 
@@ -42,12 +56,33 @@ Row is csv.Csv
 const end_of_calendar = Date { year: 9999, month: 12, day: 30 }.start_of_day()
 
 pub fn read(text: Str, track: Track) -> List<Train> {
+  claim if succeeds {
+    every train in result { train.fits(track) }
+  }
+
   var trains = List<Train>()
   input.each_row<Row>(text, row => trains.push(read_train(row, track)))
   trains
 }
 
 fn read_train(row: Row, track: Track) -> Train {
+  claim if succeeds {
+    result.fits(track)
+      and result.name == row.train
+      and result.trip.traction == row.traction
+      and result.trip.origin == track.station_named(row.from)
+      and result.max_delay == row.max_delay * 1m
+  }
+
+  claim if succeeds {
+    any calendar.read_date(date_text) returned date {
+      any czech_time.read_moment(day, time_text) returned departs {
+        (date_text, day, time_text) == (row.date, date, row.departs)
+          and result.trip.departs == departs
+      }
+    }
+  }
+
   origin = track.station_named(row.from)
   departs = czech_time.read_moment(calendar.read_date(row.date), row.departs)
   plan = read_plan(row.route, track, row.traction, origin, departs)
@@ -58,11 +93,12 @@ fn read_train(row: Row, track: Track) -> Train {
     fail mistake("the route ends where it starts, so list it as two trains")
   }
 
-  deadline = last.leaves + row.max_delay * 1m
+  max_delay = row.max_delay * 1m
+  deadline = last.leaves + max_delay
   if deadline >= end_of_calendar { fail mistake("the train could run past 29.12.9999") }
 
   trip = Trip { traction: row.traction, origin, destination: last.to, departs, deadline }
-  Train { name: row.train, trip, plan }
+  Train { name: row.train, trip, plan, max_delay }
 }
 
 // Reads a route such as "a b +5 c", which stops for five minutes between sections b and c.
@@ -73,8 +109,27 @@ fn read_plan(
   origin: StationId,
   departs: Moment,
 ) -> List<Leg> {
+  claim if succeeds {
+    every leg in result { fits_track(track, traction, leg) }
+  }
+
+  claim if succeeds and result.last() is some(last) {
+    result[0].enters == departs
+      and makes_trip(
+        Trip { traction, origin, destination: last.to, departs, deadline: last.leaves },
+        result,
+      )
+  }
+
   var plan = List<Leg>(), station = origin, ready = departs
   for word in route.words() {
+    invariant every leg in plan { fits_track(track, traction, leg) }
+    invariant departs <= ready
+    invariant makes_trip(
+      Trip { traction, origin, destination: station, departs, deadline: ready },
+      plan,
+    )
+
     if word.starts_with("+") {
       ready += read_stop(word)
       continue
