@@ -8,9 +8,34 @@ import ./input { mistake }
 
 const prague: Zone = tzdata.load("Europe/Prague") else panic("the tz database has Prague")
 
+pub spec fn shows(moment: Moment, date: Date, clock: TimeOfDay) -> Bool {
+  prague.shows(moment, LocalTime { date, time: clock })
+}
+
+// No time on a date is further than this from the date's start in UTC. A day or two would do for
+// Prague, but the zone library only promises that an offset is under eight days.
+pub const max_shift = 9 * 24h
+
+pub spec fn is_near(moment: Moment, date: Date) -> Bool {
+  date.start_of_day() - max_shift <= moment <= date.start_of_day() + max_shift
+}
+
 // The earliest and the latest moment that a clock time may mean. They differ only in the hour
 // that's repeated in autumn, or skipped in spring.
 pub fn readings(date: Date, clock: TimeOfDay) -> (Moment, Moment) {
+  claim is_near(result.0, date) and is_near(result.1, date)
+
+  // Every moment at which the clocks show this time lies between the two.
+  claim if 0 < date.year < 9999 {
+    every moment: Moment {
+      if shows(moment, date, clock) {
+        result.0 <= moment <= result.1
+          and shows(result.0, date, clock)
+          and shows(result.1, date, clock)
+      }
+    }
+  }
+
   match prague.to_moment(LocalTime { date, time: clock }) {
     :unique(moment) => (moment, moment)
     :ambiguous(earliest, latest) | :skipped(earliest, latest) => (earliest, latest)
@@ -35,8 +60,6 @@ pub fn read_moment(date: Date, text: Str) -> Moment {
     else => fail mistake("{text} comes twice on {date}, so write {text} CEST or {text} CET")
   }
 }
-
-pub fn date_of(moment: Moment) -> Date { prague.to_local(moment).date }
 
 // As in 23:10. A time in the repeated hour gets CEST or CET.
 pub fn show_time(moment: Moment) -> Text {

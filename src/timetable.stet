@@ -170,6 +170,12 @@ fn read_stop(word: Str) -> Duration {
 
 // From the first departure to the last deadline, or none if there are no trains.
 pub fn period(trains: [Train]) -> Window? {
+  claim every train in trains {
+    result is some(window)
+      and window.start <= train.trip.departs
+      and train.trip.deadline <= window.end
+  }
+
   start = try trains.map(train => train.trip.departs).min()
   end = try trains.map(train => train.trip.deadline).max()
   Window { start, end }

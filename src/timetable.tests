@@ -36,5 +36,6 @@ test "an allowed delay has to be in range" {
 test "the period covers every train and its allowed delay" {
   trains = [train("1,diesel,7.1.2027,22:00,A,ad,0"), train("2,diesel,7.1.2027,21:00,A,ab,90")]
   expect period(trains) == Window { start: at("21:00"), end: at("22:40") }
+  expect period(trains.reversed()) == period(trains)
   expect period([]) is none
 }

@@ -1,7 +1,7 @@
 // Turns a request's nightly hours into stretches of real time.
 import time { Date, TimeOfDay }
 import ./calendar
-import ./czech_time
+import ./czech_time { max_shift, shows }
 import ./input { mistake }
 
 // Includes its start, and not its end.
@@ -29,20 +29,57 @@ fn Hours.ends_next_day(self) -> Bool { @until.ms_since_midnight() <= @from.ms_si
 // The window that starts on this date. If a clock change leaves either end in doubt, it covers both
 // readings, since the crew may be on the track in either.
 pub fn Hours.starting_on(self, date: Date) -> Window {
-  end_date = date.plus_days(if @ends_next_day() { 1 } else { 0 })
-    else panic("timetables end before the calendar's last day")
+  claim never panics
+  claim terminates
+  claim date.start_of_day() - max_shift <= result.start
+  claim result.end <= date.start_of_day() + 24h + max_shift
+
+  // It starts when the clocks first show `from`, and ends when they last show `until`. That's on
+  // the next day unless `until` is the later time.
+  claim if 0 < date.year < 9998 {
+    days = if @from.ms_since_midnight() < @until.ms_since_midnight() { 0 } else { 1 }
+    date.plus_days(days) is some(end_date) and every moment: Moment {
+      (if shows(moment, date, @from) {
+        result.start <= moment and shows(result.start, date, @from)
+      })
+        and (if shows(moment, end_date, @until) {
+          moment <= result.end and shows(result.end, end_date, @until)
+        })
+    }
+  }
+
   (start, _) = czech_time.readings(date, @from)
+
+  // The calendar's last night has no morning. Every train has arrived before it.
+  end_date = date.plus_days(if @ends_next_day() { 1 } else { 0 })
+    else return Window { start, end: start + 24h }
   (_, end) = czech_time.readings(end_date, @until)
   Window { start, end }
 }
 
-// The windows that start on the dates from first to last, and overlap the period. The others are
-// never worked out, so a request may run until the year 9999.
+// The window is the one that starts on some date from first to last.
+pub spec fn Hours.gives(self, window: Window, first: Date, last: Date) -> Bool {
+  any date: Date { first <= date <= last and @starting_on(date) == window }
+}
+
+// The windows that start on the dates from first to last, and overlap the period. Those far from it
+// are never worked out, so a request may run until the year 9999.
 pub fn Hours.windows_in(self, period: Window, first: Date, last: Date) -> List<Window> {
-  earliest = czech_time.date_of(period.start).plus_days(-1) else panic("years have four digits")
-  latest = czech_time.date_of(period.end)
+  claim every window: Window {
+    result.has(window)
+      == (@gives(window, first, last) and window.start < period.end and period.start < window.end)
+  }
+
+  earliest = time.date(period.start - 24h - max_shift)
+  latest = time.date(period.end + max_shift)
   dates = max(first, earliest).through(min(last, latest))
-  dates
-    .map(date => @starting_on(date))
-    .filter(window => window.start < period.end and period.start < window.end)
+  windows = dates.map(date => @starting_on(date))
+  prove every date: Date {
+    window = @starting_on(date)
+    if first <= date <= last and window.start < period.end and period.start < window.end {
+      dates.has(date) and windows.has(window)
+    }
+  }
+
+  windows.filter(window => window.start < period.end and period.start < window.end)
 }

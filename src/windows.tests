@@ -49,3 +49,19 @@ test "no window that overlaps the period is skipped, even as the clocks change" 
     }
   }
 }
+
+test "a night is kept even if a clock change carries its end into a third day" {
+  // On 30.4.1916 the clocks went from 23:00 to 00:00.
+  date = read_date("29.4.1916")
+  hours = Hours.read("23:45", "23:30")
+  start = czech_time.read_moment(read_date("1.5.1916"), "00:10")
+  expect hours.windows_in(Window { start, end: start + 10m }, date, date).size == 1
+}
+
+test "a request may run to the calendar's last night" {
+  start = czech_time.read_moment(read_date("29.12.9999"), "23:00")
+  period = Window { start, end: start + 10m }
+  windows =
+    Hours.read("22:00", "04:00").windows_in(period, read_date("1.1.1000"), read_date("31.12.9999"))
+  expect windows == [Window { start: start - 1h, end: start + 5h }]
+}
