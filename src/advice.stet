@@ -1,6 +1,6 @@
 // Decides what becomes of each train if every request goes ahead.
 import ./blocking { blocking_sets, is_blocking_set, is_needed, runs_without }
-import ./closures { RequestId }
+import ./closures { Closure, RequestId }
 import ./diversions { Diversion }
 import ./routes { Leg, Railway, Trip, is_in_the_way, is_open, is_route, obstacles, strands }
 import ./timetable { Train }
@@ -17,7 +17,10 @@ pub data Blockage {
 
 // Returns a verdict for each train, in the same order.
 pub fn advise(railway: Railway, trains: [Train]) -> List<Verdict> {
-  proved require every train in trains { train.fits(railway.track) }
+  proved require every train in trains {
+    train.fits(railway.track) and railway.closures.covers(train.trip.departs, train.trip.deadline)
+  }
+
   claim result.size == trains.size
   claim every i, verdict in result {
     is_right(railway, railway.closures.all_requests(), trains[i], verdict)
@@ -48,12 +51,13 @@ spec fn legs_to_run(train: Train, verdict: Verdict) -> [Leg] {
   }
 }
 
-// At some moment the train shares the section with a crew, or it's electric and has no wire.
+// At some moment the train shares the section with a crew, or it's electric and has no wire. This
+// goes by the rows that the crews wrote, and not by the nights that were kept.
 spec fn is_dangerous(railway: Railway, train: Train, leg: Leg) -> Bool {
-  meets_crew = any closure in railway.closures.on(leg.section) {
-    any moment: Moment {
-      leg.enters <= moment < leg.leaves and closure.window.start <= moment < closure.window.end
-    }
+  meets_crew = any closure: Closure, moment: Moment {
+    railway.closures.is_booked(leg.section, closure)
+      and leg.enters <= moment < leg.leaves
+      and closure.window.start <= moment < closure.window.end
   }
 
   has_wire = railway.track.sections.get(Int(leg.section)) is some(section) and section.is_wired

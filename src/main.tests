@@ -36,6 +36,16 @@ test "without any one request of the example's blocking set, nothing is stranded
   })
 }
 
+test "a train is still stranded if the file's last train is over before its closures start"
+    with scenarios {
+  rows = trains_file.lines()
+  with_example(() => {
+    write_file("trains", "{trains_header}{rows[3]}\n{rows[1]}\n")
+    outcome = run_check()
+    expect outcome.exit_code == 1 and outcome.stdout.contains("\nSTRANDED Nex 60104 ")
+  })
+}
+
 test "there may be no requests, or no trains" with scenarios {
   with_example(() => {
     write_file("closures", closures_header)

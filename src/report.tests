@@ -1,4 +1,4 @@
-import ./samples { closed, train }
+import ./samples { closed, requested, train }
 
 fn advisory_for(railway: Railway, rows: [Str]) -> Text {
   trains = rows.map(row => train(row))
@@ -45,9 +45,8 @@ test "a diversion is put down to every request in the plan's way, and to no othe
 }
 
 test "a crew's name can't forge a line" {
-  var railway = closed(["ab 21:00 23:00"])
-  railway.closures.requests[0].crew = "x\nDIVERTED\u{1b}[2J"
-  text = advisory_for(railway, ["1,diesel,7.1.2027,22:00,A,ab,0"])
+  row = "V0,\"x\nDIVERTED\u{1b}[2J\",ab,7.1.2027,,21:00,23:00"
+  text = advisory_for(requested(row), ["1,diesel,7.1.2027,22:00,A,ab,0"])
   expect text.contains("(x\u{fffd}DIVERTED\u{fffd}[2J)")
 }
 

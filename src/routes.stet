@@ -115,3 +115,16 @@ pub proof fn more_closures_never_help(
   about strands(railway, fewer, trip), strands(railway, more, trip)
   claim if more.has_all(fewer) and strands(railway, fewer, trip) { strands(railway, more, trip) }
 }
+
+// The rules above go by the nights that were kept. On a trip that those cover, it makes no
+// difference, so what's proved of routes and blocking sets holds for all that the crews asked for.
+pub proof fn kept_nights_are_enough(closures: Closures, trip: Trip, legs: [Leg]) {
+  require closures.covers(trip.departs, trip.deadline) and makes_trip(trip, legs)
+  claim every leg in legs {
+    every closure: Closure {
+      if closure.window.start < leg.leaves and leg.enters < closure.window.end {
+        closures.on(leg.section).has(closure) == closures.is_booked(leg.section, closure)
+      }
+    }
+  }
+}

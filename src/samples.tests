@@ -48,15 +48,20 @@ pub fn describe(legs: [Leg]) -> Text {
 
 // Makes a request of each line such as "ab 20:00 21:00", on 7.1.2027.
 pub fn closed(lines: [Str]) -> Railway {
-  var text = copy closures_header
+  var rows = ""
   for number, line in lines {
     [section, from, until] = line.words().list() else panic("a line has three words")
-    text.add("V{number},crew,{section},7.1.2027,,{from},{until}\n")
+    rows.add("V{number},crew,{section},7.1.2027,,{from},{until}\n")
   }
 
+  requested(rows)
+}
+
+// Reads rows of the closures file, for trains that run on 7.1.2027 and the next day.
+pub fn requested(rows: Str) -> Railway {
   track = small_track()
   period = Window { start: at("00:00"), end: at("00:00") + 48h }
-  Railway { closures: Closures.read(text, track, period), track }
+  Railway { closures: Closures.read("{closures_header}{rows}", track, period), track }
 }
 
 // Reads a night of the model as the program would.
