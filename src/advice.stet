@@ -2,7 +2,9 @@
 import ./blocking { blocking_sets, is_blocking_set, is_needed, runs_without }
 import ./closures { Closure, RequestId }
 import ./diversions { Diversion }
-import ./routes { Leg, Railway, Trip, is_in_the_way, is_open, is_route, obstacles, strands }
+import ./routes {
+  Leg, Railway, Trip, is_in_the_way, is_open, is_route, never_leaves, obstacles, strands,
+}
 import ./timetable { Train }
 
 pub type Verdict =
@@ -73,8 +75,9 @@ spec fn is_right(
   is_plan_open = every leg in train.plan { is_open(railway.closures, in_force, leg) }
   match verdict {
     :as_planned => is_route(railway, in_force, train.trip, train.plan)
-    :diverted(diversion, _) =>
-      not is_plan_open and is_route(railway, in_force, train.trip, diversion.legs)
+    :diverted(diversion, _) => not is_plan_open
+      and is_route(railway, in_force, train.trip, diversion.legs)
+      and never_leaves(diversion.legs, train.trip.destination)
     :stranded(blockage) =>
       strands(railway, in_force, train.trip) and explains(railway, in_force, train.trip, blockage)
   }

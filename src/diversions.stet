@@ -1,7 +1,7 @@
 // Chooses a diversion that stays close to the plan. The fastest route alone would run through every
 // stop, and could swap tracks on a double line for no reason.
 import ./closures { RequestId }
-import ./routes { Leg, Railway, Trip, fits_track, is_open, is_route, strands }
+import ./routes { Leg, Railway, Trip, fits_track, is_open, is_route, never_leaves, strands }
 import ./search { fastest_route }
 import ./timetable { Stop, Train }
 import ./track { StationId }
@@ -10,6 +10,7 @@ pub data Diversion { legs: List<Leg>, missed_stops: List<StationId> }
 
 pub fn find(railway: Railway, in_force: Set<RequestId>, train: Train) -> Diversion? {
   claim if result is some(diversion) { is_route(railway, in_force, train.trip, diversion.legs) }
+  claim if result is some(diversion) { never_leaves(diversion.legs, train.trip.destination) }
   claim (result is none) == strands(railway, in_force, train.trip)
 
   // The train gets to its latest stop by `done`, and can finish the rest of its trip by `onward`.
@@ -18,6 +19,7 @@ pub fn find(railway: Railway, in_force: Set<RequestId>, train: Train) -> Diversi
   for stop in train.stops() {
     invariant leads_to(railway, in_force, train.trip, done, rest)
     invariant is_route(railway, in_force, rest, onward)
+    invariant never_leaves(done, rest.destination) and never_leaves(onward, rest.destination)
 
     call = call_at(railway, in_force, rest, stop) else {
       missed_stops.push(stop.station)
@@ -37,16 +39,19 @@ data Call { approach: List<Leg>, rest: Trip, onward: List<Leg> }
 
 // Returns none if the train can't make the stop and still finish its trip.
 fn call_at(railway: Railway, in_force: Set<RequestId>, trip: Trip, stop: Stop) -> Call? {
+  proved require trip.avoids is none
+  claim if result is some(call) {
+    never_leaves(call.approach, trip.destination) and never_leaves(call.onward, trip.destination)
+  }
+
   claim if result is some(call) {
     leads_to(railway, in_force, trip, call.approach, call.rest)
       and is_route(railway, in_force, call.rest, call.onward)
   }
 
-  approach = try fastest_route(railway, in_force, Trip { ..trip, destination: stop.station })
-
   // A train that has reached its destination doesn't turn back for a stop.
-  if approach.any(leg => leg.from == trip.destination) { return none }
-
+  to_stop = Trip { ..trip, destination: stop.station, avoids: trip.destination }
+  approach = try fastest_route(railway, in_force, to_stop)
   arrives = approach.map(leg => leg.leaves).max() else trip.departs
   rest = Trip { ..trip, origin: stop.station, departs: max(arrives + stop.length, stop.departs) }
   Call { approach, rest, onward: try fastest_route(railway, in_force, rest) }

@@ -44,3 +44,8 @@ test "a train that bypasses one stop doesn't leave the next one early" {
 test "a train doesn't run through its destination to reach a stop" {
   expect diversion("ab1 +2 bc1", 60, "ab1 ab2", "04:00") == "ac 22:00, misses B"
 }
+
+test "a train keeps a stop by a slower way, if the fastest runs through its destination" {
+  // By ac and bc1 it would reach B at 22:35.
+  expect diversion("ab1 +2 bc1", 60, "ab1 ab2", "22:30") == "ab1 22:30, bc1 22:42"
+}

@@ -15,6 +15,7 @@ pub data Trip {
   destination: StationId,
   departs: Moment,
   deadline: Moment,
+  avoids: StationId? = none,  // a station that the train may not run through
 }
 
 // One run over one section. A route is a list of these, and the train waits at a station between
@@ -51,6 +52,10 @@ pub spec fn fits_track(track: Track, traction: Traction, leg: Leg) -> Bool {
     and (traction is :diesel or section.is_wired)
 }
 
+pub spec fn never_leaves(legs: [Leg], station: StationId) -> Bool {
+  every leg in legs { leg.from != station }
+}
+
 // The legs lead from the origin to the destination, one after another, in the time allowed.
 pub spec fn makes_trip(trip: Trip, legs: [Leg]) -> Bool {
   if legs.size == 0 {
@@ -60,6 +65,7 @@ pub spec fn makes_trip(trip: Trip, legs: [Leg]) -> Bool {
   legs[0].from == trip.origin
     and legs[legs.size - 1].to == trip.destination
     and (every leg in legs { trip.departs <= leg.enters and leg.leaves <= trip.deadline })
+    and (if trip.avoids is some(station) { never_leaves(legs, station) })
     and every i in 1..legs.size {
       legs[i - 1].to == legs[i].from and legs[i - 1].leaves <= legs[i].enters
     }

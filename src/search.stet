@@ -1,11 +1,12 @@
 // Finds the route that arrives first, by Dijkstra's algorithm. A train may wait at any station, so
 // reaching one earlier never hurts, and one time for each station is enough.
 import ./closures { Closure, RequestId }
-import ./routes { Leg, Railway, Trip, fits_track, is_open, is_route, strands }
+import ./routes { Leg, Railway, Trip, fits_track, is_open, is_route, never_leaves, strands }
 import ./track { SectionId, StationId }
 
 pub fn fastest_route(railway: Railway, in_force: Set<RequestId>, trip: Trip) -> List<Leg>? {
   claim if result is some(legs) { is_route(railway, in_force, trip, legs) }
+  claim if result is some(legs) { never_leaves(legs, trip.destination) }
   claim (result is none) == strands(railway, in_force, trip)
 
   if trip.departs > trip.deadline { return none }
@@ -53,6 +54,7 @@ spec fn is_usable(railway: Railway, in_force: Set<RequestId>, trip: Trip, leg: L
   fits_track(railway.track, trip.traction, leg)
     and is_open(railway.closures, in_force, leg)
     and leg.leaves <= trip.deadline
+    and leg.from != trip.avoids
 }
 
 // Each arrival is by a usable leg, from a station that's reached in time for it.
@@ -60,6 +62,7 @@ spec fn Search.is_sound(self, railway: Railway, in_force: Set<RequestId>) -> Boo
   every station: StationId {
     if @arrivals.get(station) is some(leg) {
       leg.to == station
+        and leg.from != @trip.destination
         and is_usable(railway, in_force, @trip, leg)
         and @reaches(leg.from, leg.enters)
         and @trip.departs <= leg.leaves
@@ -111,6 +114,7 @@ fn Search.explore(
   time: Moment,
 ) {
   proved require @is_sound(railway, in_force) and @reaches(station, time)
+  proved require station != @trip.destination
   claim @is_sound(railway, in_force) and @improves_on(old self)
   claim every leg: Leg {
     if is_usable(railway, in_force, @trip, leg) and leg.from == station and time <= leg.enters {
@@ -146,12 +150,12 @@ fn Search.offer(edit self, leg: Leg) {
 
 fn Search.trace_back(self, railway: Railway, in_force: Set<RequestId>) -> List<Leg> {
   proved require @is_sound(railway, in_force) and @reaches(@trip.destination, @trip.deadline)
-  claim is_route(railway, in_force, @trip, result)
+  claim is_route(railway, in_force, @trip, result) and never_leaves(result, @trip.destination)
 
   var legs = List<Leg>(), station = @trip.destination
   spec var latest = @trip.deadline
   while station != @trip.origin {
-    invariant @reaches(station, latest)
+    invariant @reaches(station, latest) and never_leaves(legs, @trip.destination)
     invariant is_route(railway, in_force, Trip { ..@trip, origin: station, departs: latest }, legs)
 
     leg = @arrivals[station]
@@ -186,7 +190,7 @@ fn earliest_leg(
   }
 
   section = railway.track.sections[id]
-  if not trip.traction.can_use(section) { return none }
+  if from == trip.avoids or not trip.traction.can_use(section) { return none }
   to = try section.far_end(from)
   closures = railway.closures.on(id)
   enters = try first_gap(closures, in_force, ready, section.running_time, trip.deadline)

@@ -16,7 +16,7 @@ pub type Train {
 } where not plan.is_empty()
   // Verdicts are about the trip, so it has to be the one that the plan makes.
   claim makes_trip(@trip, @plan) and @trip.origin != @trip.destination
-  claim @trip.departs == @plan[0].enters
+  claim @trip.departs == @plan[0].enters and @trip.avoids is none
   claim @trip.deadline == @plan[@plan.size - 1].leaves + @max_delay
 
 // The train could follow its plan if nothing were closed.
