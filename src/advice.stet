@@ -5,6 +5,7 @@ import ./diversions { Diversion }
 import ./routes {
   Leg, Railway, Trip, is_in_the_way, is_open, is_route, never_leaves, obstacles, strands,
 }
+import ./stops { lists_missed_stops }
 import ./timetable { Train }
 
 pub type Verdict =
@@ -78,6 +79,7 @@ spec fn is_right(
     :diverted(diversion, _) => not is_plan_open
       and is_route(railway, in_force, train.trip, diversion.legs)
       and never_leaves(diversion.legs, train.trip.destination)
+      and lists_missed_stops(train, diversion.legs, diversion.missed_stops)
     :stranded(blockage) =>
       strands(railway, in_force, train.trip) and explains(railway, in_force, train.trip, blockage)
   }

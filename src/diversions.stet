@@ -3,6 +3,7 @@
 import ./closures { RequestId }
 import ./routes { Leg, Railway, Trip, fits_track, is_open, is_route, never_leaves, strands }
 import ./search { fastest_route }
+import ./stops { lists_missed_stops }
 import ./timetable { Stop, Train }
 import ./track { StationId }
 
@@ -11,27 +12,29 @@ pub data Diversion { legs: List<Leg>, missed_stops: List<StationId> }
 pub fn find(railway: Railway, in_force: Set<RequestId>, train: Train) -> Diversion? {
   claim if result is some(diversion) { is_route(railway, in_force, train.trip, diversion.legs) }
   claim if result is some(diversion) { never_leaves(diversion.legs, train.trip.destination) }
+  claim if result is some(diversion) {
+    lists_missed_stops(train, diversion.legs, diversion.missed_stops)
+  }
+
   claim (result is none) == strands(railway, in_force, train.trip)
 
   // The train gets to its latest stop by `done`, and can finish the rest of its trip by `onward`.
-  var done = List<Leg>(), rest = train.trip, missed_stops = List<StationId>()
+  var done = List<Leg>(), rest = train.trip
   var onward = try fastest_route(railway, in_force, rest)
-  for stop in train.stops() {
+  for planned in 1..train.plan.size {
     invariant leads_to(railway, in_force, train.trip, done, rest)
     invariant is_route(railway, in_force, rest, onward)
     invariant never_leaves(done, rest.destination) and never_leaves(onward, rest.destination)
 
-    call = call_at(railway, in_force, rest, stop) else {
-      missed_stops.push(stop.station)
-      continue
-    }
-
+    stop = train.stop_before(planned) else continue
+    call = call_at(railway, in_force, rest, stop) else continue
     done.extend(call.approach)
     rest = call.rest
     onward = call.onward
   }
 
-  Diversion { legs: prefer_plan(railway, in_force, train, done + onward), missed_stops }
+  legs = prefer_plan(railway, in_force, train, done + onward)
+  Diversion { legs, missed_stops: stops.missed(train, legs) }
 }
 
 // How a train gets to a stop, what's then left of its trip, and a route for that.

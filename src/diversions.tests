@@ -49,3 +49,9 @@ test "a train keeps a stop by a slower way, if the fastest runs through its dest
   // By ac and bc1 it would reach B at 22:35.
   expect diversion("ab1 +2 bc1", 60, "ab1 ab2", "22:30") == "ab1 22:30, bc1 22:42"
 }
+
+test "one wait serves for two stops at its station only if it's long enough for both" {
+  route = "ab1 +2 bc1 bc2 +2 ab2 ac"
+  expect diversion(route, 1, "ab1 ab2 ac", "22:46") == "ab1 22:46, bc1 23:00"
+  expect diversion(route, 0, "ab1 ab2 ac", "22:46") == "ab1 22:46, bc1 22:58, misses B"
+}

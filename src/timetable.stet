@@ -26,16 +26,11 @@ pub spec fn Train.fits(self, track: Track) -> Bool {
 
 pub data Stop { station: StationId, length: Duration, departs: Moment } where length > 0s
 
-pub fn Train.stops(self) -> List<Stop> {
-  var stops = List<Stop>()
-  for i in 1..@plan.size {
-    length = @plan[i].enters - @plan[i - 1].leaves
-    if length > 0s {
-      stops.push(Stop { station: @plan[i].from, length, departs: @plan[i].enters })
-    }
-  }
-
-  stops
+// The stop that the plan makes before this leg, if any.
+pub fn Train.stop_before(self, leg: Int) -> Stop? {
+  length = @plan[leg].enters - @plan[leg - 1].leaves
+  if length <= 0s { return none }
+  Stop { station: @plan[leg].from, length, departs: @plan[leg].enters }
 }
 
 type Minutes = Int where it >= 0
