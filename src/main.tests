@@ -1,6 +1,8 @@
 // These tests run the real main, with the real glibc, on a simulated machine.
 import server/scenarios { CommandResult, run_command, start_command, write_file }
+import ./audit
 import ./samples { closures_header, trains_header }
+import ./week { Week }
 
 const track_file: Str = embed "../example/track.csv"
 const trains_file: Str = embed "../example/trains.csv"
@@ -82,6 +84,36 @@ test "output that's lost has its own exit code" with scenarios {
     process = start_command("track trains closures")
     process.close_output()
     expect process.wait_for_exit(1m) == 3
+  })
+}
+
+// Runs the command on a drawn week, checks all that it prints, and returns that.
+fn audited_list(seed: u32) -> Text {
+  week = Week.from_seed(seed)
+  write_file("track", week.track_csv())
+  write_file("trains", week.trains_csv())
+  write_file("closures", week.closures_csv)
+  outcome = run_check()
+  expect outcome.stderr == ""
+  expect outcome.exit_code == audit.check(week, outcome.stdout)
+  outcome.stdout
+}
+
+test "the printed list is the model's" (seed: u32) with scenarios {
+  with_example(() => { _ = audited_list(seed) })
+}
+
+test "it's the model's on 400 fixed weeks, which have every kind of line" with scenarios {
+  set_time_limit(120s)
+  with_example(() => {
+    var printed = ""
+    for seed in 0..400 { printed.add(audited_list(u32(seed))) }
+    for part in [
+      "Blocked outright", "Blocked together", "No single", "Freed by", "Stops dropped", "(wait)",
+      "min early", "min late", "on time", " CET", " CEST", "28.3.2027", "29.2.2028", "1.1.2027",
+    ] {
+      expect printed.count(part) >= 10
+    }
   })
 }
 
