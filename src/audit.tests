@@ -63,4 +63,86 @@ fn check_stranded(week: Week, run: Run, lines: [Str]) {
 fn check_diverted(week: Week, run: Run, lines: [Str]) {
   expect lines[0] == "DIVERTED {heading(week, run)}"
   expect lines[1] == "  Planned route closed by: {week.in_the_way(run).join(", ")}"
+
+  calls = calls_of(week, run)
+  expect lines[2] == "  Arrives {arrival(week, run, calls.arrives)}"
+  var rows = lines[3..]
+  if not calls.missed.is_empty() {
+    expect rows[0] == "  Stops dropped or cut short: {calls.missed.join(", ")}"
+    rows = rows[1..]
+  }
+
+  check_itinerary(week, run, calls, rows)
+}
+
+// A stretch of time that starts at a station: a stop, a wait, or a run over one section.
+data Span { station: Int, start: Int, end: Int }
+
+data Calls { made: List<Span>, missed: List<Text>, arrives: Int }
+
+// The train makes each stop in turn if it can still arrive in time, by the fastest way.
+fn calls_of(week: Week, run: Run) -> Calls {
+  var made = List<Span>(), missed = List<Text>(), place = run.start()
+  for step in run.steps.filter(step => step.stop > 0) {
+    if week.first_arrival(week.requests, run, place, step.from) is some(start) {
+      end = max(start + step.stop, step.enters)
+      if week.first_arrival(week.requests, run, (step.from, end), run.destination) is not none {
+        made.push(Span { station: step.from, start, end })
+        place = (step.from, end)
+        continue
+      }
+    }
+
+    missed.push("{step.from}")
+  }
+
+  // A plan may call at its destination on the way, and then the diversion ends there.
+  arrives = made.first_where(stop => stop.station == run.destination)?.start
+    else week.first_arrival(week.requests, run, place, run.destination)
+    else panic("the train isn't stranded")
+  Calls { made, missed, arrives }
+}
+
+// Drives the train as the rows say.
+fn check_itinerary(week: Week, run: Run, calls: Calls, rows: [Str]) {
+  var station = run.start().0, now = run.start().1, waits = List<Span>()
+  for row in rows {
+    cells = row.split_text("  ").map(cell => cell.trim()).filter(cell => not cell.is_empty())
+    [from, until, section, place] = cells else panic("a row has four cells")
+    expect from == week.season.show_time(now) and station != run.destination
+
+    start = now
+    now += 1
+    while now <= run.deadline and week.season.show_time(now) != until { now += 1 }
+    if section == "(wait)" {
+      expect place == "{station}"
+      waits.push(Span { station, start, end: now })
+      continue
+    }
+
+    link = section.trim_prefix("s").to_int() else panic("a section is named by its number")
+    to = week.links[link].other_end(station) else panic("the itinerary doesn't join up")
+    expect place == "{station} to {to}"
+    leg = Span { station, start, end: now }
+    expect can_run(week, run, link, leg, to)
+
+    // It only leaves the planned tracks if none of them would do.
+    expect run.steps.any(step => step.link == link)
+      or not run.steps.any(step => can_run(week, run, step.link, leg, to))
+    station = to
+  }
+
+  expect station == run.destination and now == calls.arrives and now <= run.deadline
+  for stop in calls.made.filter(stop => stop.station != run.destination) {
+    expect waits.any(
+      wait => wait.station == stop.station and wait.start <= stop.start and stop.end <= wait.end
+    )
+  }
+}
+
+fn can_run(week: Week, run: Run, link: Int, leg: Span, to: Int) -> Bool {
+  week.links_from(leg.station, run.is_electric).has(link)
+    and week.links[link].other_end(leg.station) == to
+    and week.links[link].minutes == leg.end - leg.start
+    and week.is_free(week.requests, link, leg.start)
 }
