@@ -50,6 +50,13 @@ test "a crew's name can't forge a line" {
   expect text.contains("(x\u{fffd}DIVERTED\u{fffd}[2J)")
 }
 
+test "no name can move the cursor or turn the text around" {
+  control = each("\r", "\u{8}", "\u{9b}", "\u{202e}")
+  railway = requested("\"V{control}0\",\"c{control}w\",ab,7.1.2027,,21:00,23:00")
+  text = advisory_for(railway, ["\"R{control}1\",diesel,7.1.2027,22:00,A,ab,{each(0, 90)}"])
+  expect text.contains("V\u{fffd}0 (c\u{fffd}w)") and not text.contains(control)
+}
+
 test "a stop that's lost is named" {
   text = advisory_for(closed(["ab 21:00 04:00"]), ["1,diesel,7.1.2027,22:00,A,ab +5 bc,0"])
   expect text.contains("  Arrives 7.1.2027 22:24, 1 min early\n  Stops dropped or cut short: B\n")

@@ -12,6 +12,11 @@ test "a plan is timed from its sections and stops, past midnight" {
   expect czech_time.show(night.trip.deadline) == "8.1.2027 00:35"
 }
 
+test "two stops in a row add up" {
+  expect describe(train("R 1,diesel,7.1.2027,22:00,A,ab +2 +3 bc,0").plan)
+    == "ab 22:00-22:10, bc 22:15-22:25"
+}
+
 table BadRoute | route: Str                   | message: Str {
   empty        | ""                           | "the route has no sections"
   unknown      | "ab bx"                      | "the track has no section \"bx\""

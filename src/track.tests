@@ -24,6 +24,12 @@ test "a Czech spreadsheet's export is read" {
   expect track.stations.map(station => station.name) == ["Kolín", "Praha, hl.n."]
 }
 
+test "a name has to match exactly" {
+  track = Track.read("{header}k1,Kolín,Přelouč,15,yes")
+  expect track.section_named(each("K1", "k", "k11")) fails input.Mistake { .. }
+  expect track.station_named(each("kolín", "Kolin", "Kol")) fails input.Mistake { .. }
+}
+
 test "a mistake is reported with its line" {
   expect complaint("{header}a,A,B,1,no\n\na,B,C,1,no") == "line 4: section a is listed twice"
   expect complaint("{header}a,A,A,1,no") == "line 2: section a has the same station at both ends"
