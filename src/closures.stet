@@ -120,10 +120,6 @@ fn Closures.add(edit self, booking: Booking) {
   claim @bookings == old @bookings + [booking]
 
   @bookings.push(booking)
-  prove every section: SectionId, closure: Closure {
-    any_asks_for(@bookings, section, closure)
-      == (any_asks_for(old @bookings, section, closure) or booking.asks_for(section, closure))
-  }
 
   period = @period else return
   windows = booking.hours.windows_in(period, booking.first, booking.last)

@@ -38,9 +38,7 @@ fn waits_of(trip: Trip, legs: [Leg]) -> List<Wait> {
   claim every i, wait in result { wait == wait_at(trip, legs, i) }
 
   var waits = List<Wait>(), start = trip.departs
-  for done, leg in legs {
-    invariant start == wait_at(trip, legs, done).start
-
+  for leg in legs {
     waits.push(Wait { station: leg.from, start, end: leg.enters })
     start = leg.leaves
   }

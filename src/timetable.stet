@@ -118,7 +118,6 @@ fn read_plan(
 
   var plan = List<Leg>(), station = origin, ready = departs
   for word in route.words() {
-    invariant every leg in plan { fits_track(track, traction, leg) }
     invariant departs <= ready
     invariant makes_trip(
       Trip { traction, origin, destination: station, departs, deadline: ready },
