@@ -33,7 +33,10 @@
 - A train whose plan is open keeps it. One that only has to wait is listed as diverted.
 - A diversion is planned from the train's origin. It keeps each stop in turn, in full and without
   leaving it early, if the train can still arrive in time, and takes the fastest way between them. It doesn't
-  pass its destination to reach a stop. It may arrive early.
+  pass its destination to reach a stop, and takes a slower way if that avoids it. It may arrive early.
+- Each planned stop that a diversion doesn't make in turn is listed, in the plan's order. One wait
+  serves for two stops at a station only if it's long enough for both.
+- "Planned route closed by" names all the requests in the plan's way, and no other.
 - A train's blocking sets share no request, and the requests outside them can't strand it among
   themselves. Sets that overlap those listed aren't shown.
 - Stranded trains come first and then diverted ones, each in order of departure.

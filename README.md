@@ -52,20 +52,46 @@ and times are those on Czech clocks.
 | | `from`, `until` | The window. If `until` is the earlier, it's on the next day. A whole day is `00:00` to `24:00`. |
 
 ## What's proved
-These hold for the verdicts on any track, trains and closures, once those have been read
-(src/advice.stet):
-- A diversion is never on a section while it's closed, and never takes an electric train onto unwired track.
-- A diversion joins up from origin to destination, doesn't start early, and arrives within the allowed delay.
-- A train counts as running to plan only if its plan meets no closure, and as stranded only if no route exists.
+The proofs start at the parsed rows of the three files, and end at the verdicts, before those are
+worded. Between those points they hold for any input, in any order.
+
+**Verdicts** (src/advice.stet)
+- A train that's diverted, or runs to plan, is never on a section during any night that a row asks
+  for, and an electric one is never on unwired track.
+- A diversion joins up from origin to destination, doesn't start early, doesn't run through its
+  destination, and arrives within the allowed delay.
+- A train runs to plan if its plan meets no closure, and is stranded only if no route exists.
+- "Planned route closed by" has all the requests in the plan's way, and no other.
 - A stranded train has at least one blocking set. Each set strands it, and no smaller part of the set does.
+- A train's blocking sets share no request, and the requests outside them can't strand it.
 - "Freed by" has exactly the requests whose withdrawal alone gives the train a route.
 
+**Stops** (src/stops.stet)
+- "Stops dropped or cut short" has exactly the planned stops that the diversion's waits have no room
+  for, taken in turn. At a planned stop that isn't listed, the train stands for the full time and
+  doesn't leave early.
+
+**Trains** (src/timetable.stet)
+- A train's plan joins up and fits the track. Its trip has the plan's ends and departure, and its
+  deadline is the planned arrival plus `max_delay`. Its name, traction, origin and departure are its row's.
+
+**Nights** (src/closures.stet, src/windows.stet)
+- Every night in a row's range of dates is kept if it overlaps any train's trip, and no night is made up.
+- A window starts when Czech clocks first show `from` on its date, and ends when they last show
+  `until`, on the next day unless `until` is the later time. This leaves out a time that the clocks
+  skip, and the years from 9998 on. It trusts the built-in time zone data.
+
 ## What's only tested
-- Reading the files: glibc's dates and times, midnight and clock changes, which nights a request
-  covers, and the timing of a plan.
-- Which of the safe diversions is chosen, the stops that it misses, and the requests that it's put down to.
-- The printed list and the exit codes.
+- Parsing: that each row of a file is taken in, what its cells mean, glibc's dates and times, looking
+  up names, which rows make up one request, and which sections and stops a `route` names.
+- That good input is accepted, and bad input refused.
+- Widening a window whose end is in the hour that the clocks skip.
+- Which of the safe diversions is chosen: that it keeps each stop that it can, is the fastest that
+  does, and stays on the planned tracks.
+- The wording and order of the printed list, that it shows every verdict, and the exit codes.
 - That a run finishes without a crash. Indexes and arithmetic are checked as it runs.
 
-The verdicts are also compared with a minute-by-minute model. The largest test has 3,000 stations, a
-year of 950 nightly requests, and 10,000 trains, of which half are disrupted. It takes about 12 seconds.
+A minute-by-minute model (src/week.tests) draws files with up to six trains, ranges of dates and both
+clock changes. The command is run on them, and each line that it prints is checked (src/audit.tests).
+The largest test has 3,000 stations, a year of 950 nightly requests, and 10,000 trains, of which half
+are disrupted. It takes 5 to 12 seconds.
