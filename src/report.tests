@@ -61,3 +61,13 @@ test "a stop that's lost is named" {
   text = advisory_for(closed(["ab 21:00 04:00"]), ["1,diesel,7.1.2027,22:00,A,ab +5 bc,0"])
   expect text.contains("  Arrives 7.1.2027 22:24, 1 min early\n  Stops dropped or cut short: B\n")
 }
+
+test "a wait of more than a day doesn't read as a wait until tonight" {
+  rows = ["bc", "wc"].map(section => "V,x,{section},7.1.2027,8.1.2027,00:00,24:00\n").join("")
+  text = advisory_for(requested(rows), ["1,electric,7.1.2027,22:00,A,ab bc,1550"])
+  expect text.lines().last_items(3) == [
+    "    7.1.2027 22:00  7.1.2027 22:10  ab      A to B",
+    "    7.1.2027 22:10  9.1.2027 00:00  (wait)  B",
+    "    9.1.2027 00:00  9.1.2027 00:10  bc      B to C",
+  ]
+}
