@@ -103,17 +103,21 @@ fn calls_of(week: Week, run: Run) -> Calls {
   Calls { made, missed, arrives }
 }
 
-// Drives the train as the rows say.
+fn may_mean(week: Week, cell: Str, minute: Int) -> Bool {
+  cell == week.season.show_time(minute) or cell == week.season.show(minute)
+}
+
+// Drives the train as the rows say. A time with no date means the next that the clocks show it.
 fn check_itinerary(week: Week, run: Run, calls: Calls, rows: [Str]) {
   var station = run.start().0, now = run.start().1, waits = List<Span>()
   for row in rows {
     cells = row.split_text("  ").map(cell => cell.trim()).filter(cell => not cell.is_empty())
     [from, until, section, place] = cells else panic("a row has four cells")
-    expect from == week.season.show_time(now) and station != run.destination
+    expect may_mean(week, from, now) and station != run.destination
 
     start = now
     now += 1
-    while now <= run.deadline and week.season.show_time(now) != until { now += 1 }
+    while now <= run.deadline and not may_mean(week, until, now) { now += 1 }
     if section == "(wait)" {
       expect place == "{station}"
       waits.push(Span { station, start, end: now })

@@ -130,22 +130,30 @@ fn Week.draw_row(edit self, edit rng: random.Rng) {
 }
 
 // Adds a train that wanders at random, unless it ends where it starts. Half of them run on the
-// night of the clock change.
+// night of the clock change. A few may be days late, or stand for about a day at their first stop.
 fn Week.draw_run(edit self, edit rng: random.Rng) {
   midnight = day * if rng.below(2) == 0 { 2 } else { 1 + rng.below(4) }
+  is_slow = midnight <= 2 * day and rng.below(6) == 0
   is_electric = rng.below(2) == 0
   origin = rng.below(station_count)
   var steps = List<Step>(), station = origin, now = midnight - 90 + draw_minutes(edit rng, 330)
   for _ in 0..1 + rng.below(5) {
     link = rng.choice(@links_from(station, is_electric)) else return
-    stop = if steps.is_empty() { 0 } else { draw_minutes(edit rng, 15) }
+    stop = if steps.is_empty() {
+      0
+    } else if is_slow and steps.size == 1 and rng.below(2) == 0 {
+      day - 90 + draw_minutes(edit rng, 180)
+    } else {
+      draw_minutes(edit rng, 15)
+    }
+
     steps.push(Step { stop, link, from: station, enters: now + stop })
     now += stop + @links[link].minutes
     station = @links[link].other_end(station) else panic("the link leads from here")
   }
 
   if station == origin { return }
-  deadline = now + draw_minutes(edit rng, 90)
+  deadline = now + draw_minutes(edit rng, if is_slow { 2 * day } else { 90 })
   name = "T{@runs.size}"
   @runs.push(Run { name, is_electric, steps, destination: station, arrives: now, deadline })
 }
