@@ -34,6 +34,7 @@
 - A diversion is planned from the train's origin. It keeps each stop in turn, in full and without
   leaving it early, if the train can still arrive in time, and takes the fastest way between them. It doesn't
   pass its destination to reach a stop, and takes a slower way if that avoids it. It may arrive early.
+- If a wait or a section takes 12 hours or more, every time in that diversion's rows has its date.
 - Each planned stop that a diversion doesn't make in turn is listed, in the plan's order. One wait
   serves for two stops at a station only if it's long enough for both.
 - "Planned route closed by" names all the requests in the plan's way, and no other.

@@ -88,21 +88,33 @@ fn diverted_lines(
   lines + itinerary(railway.track, train.trip.departs, diversion.legs)
 }
 
+// A wait, or a run over one section.
+data Row { start: Moment, end: Moment, section: Text, place: Text }
+
+fn Row.cells(self, needs_dates: Bool) -> List<Text> {
+  if needs_dates { return [show(@start), show(@end), @section, @place] }
+  [show_time(@start), show_time(@end), @section, @place]
+}
+
 fn itinerary(track: Track, departs: Moment, legs: [Leg]) -> List<Text> {
-  var rows = List<List<Text>>(), ready = departs
+  var rows = List<Row>(), ready = departs
   for leg in legs {
     from = track.stations[leg.from].name
     if ready < leg.enters {
-      rows.push([show_time(ready), show_time(leg.enters), "(wait)", from])
+      rows.push(Row { start: ready, end: leg.enters, section: "(wait)", place: from })
     }
 
     section = track.sections[leg.section].name
     to = track.stations[leg.to].name
-    rows.push([show_time(leg.enters), show_time(leg.leaves), section, "{from} to {to}"])
+    rows.push(Row { start: leg.enters, end: leg.leaves, section, place: "{from} to {to}" })
     ready = leg.leaves
   }
 
-  unicode.format_table(rows, []).lines().map(line => "    {line}")
+  // Without dates, a wait of 26 hours would read as one of two.
+  needs_dates = rows.any(row => row.end - row.start >= 12h)
+  unicode.format_table(rows.map(row => row.cells(needs_dates)), [])
+    .lines()
+    .map(line => "    {line}")
 }
 
 fn arrival(legs: [Leg]) -> Moment {
