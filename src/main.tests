@@ -79,6 +79,16 @@ test "bad input gives no advice, and says where the mistake is" with scenarios {
   })
 }
 
+test "two ditto marks don't hide the request between them" with scenarios {
+  with_example(() => {
+    write_file("closures", closures_file.replace("OTV Pardubice", "\"").replace("TO Chlumec", "\""))
+    expect run_check() == CommandResult {
+      exit_code: 2,
+      stderr: "closure-check: closures: line 3: a quote on this line hides the row below it\n",
+    }
+  })
+}
+
 test "output that's lost has its own exit code" with scenarios {
   with_example(() => {
     process = start_command("track trains closures")
