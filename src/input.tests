@@ -1,0 +1,38 @@
+data Row { a: Text, b: Text, c: Text }
+Row is csv.Csv
+
+fn rows_of(text: Str) -> List<Row> {
+  var rows = List<Row>()
+  each_row<Row>(text, row => rows.push(row))
+  rows
+}
+
+table Cell | typed: Str {
+  plain    | "x"
+  empty    | ""
+  quoted   | `"x,y;z"`
+  ditto    | `"`
+  unclosed | `"x`
+  inches   | `x"`
+}
+
+// The last column is an extra one.
+test "a file is refused, or else each line that was typed is a row" (lines: List<[Cell; 4]>) {
+  separator = each(",", ";")
+  ending = each("\n", "\r\n", "\n\n")
+  var text = ["a", "b", "c", "note"].join(separator) + ending
+  for cells in lines {
+    text.add(cells.map(cell => cell.typed).join(separator) + ending)
+  }
+
+  rows = rows_of(text) catch _ {
+    expect lines.any(cells => cells.any(cell => cell is :ditto | :unclosed | :inches))
+    return
+  }
+
+  expect rows.size == lines.size
+}
+
+test "a note may have several lines, and commas in them" {
+  expect rows_of("a,b,c,note\n1,2,3,\"one, two, three, four,\n\nand five\"\n4,5,6,\n").size == 2
+}
