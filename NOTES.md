@@ -28,6 +28,7 @@
 - These are refused as doubtful: a year of under four digits, a time such as `22:3`, and a window with equal ends.
 - A plan is refused if it doesn't join up, puts an electric train on unwired track, ends where it
   starts, or could run past 29.12.9999.
+- A quoted cell may have several lines. If two of them could be whole rows, as between two ditto marks, it's refused.
 - The first mistake in any file stops the run, and no list is printed.
 - Names have to match exactly, apart from spaces around them. Headers ignore case, and extra columns are ignored.
 - A train whose plan is open keeps it. One that only has to wait is listed as diverted.

@@ -10,9 +10,8 @@ pub fn mistake(take message: Text) -> Mistake { Mistake { message } }
 // spreadsheets separate cells with semicolons, so the separator is taken from the header.
 pub fn each_row<Row: csv.Csv + Owned>(text: Str, handle: fn(Row) fails Mistake) {
   (header, _) = text.trim_start().cut('\n')
-  var reader = csv.named_reader(text, if header.has(';') { ';' } else { ',' }) catch e {
-    fail mistake("{e}")
-  }
+  separator: csv.Separator = if header.has(';') { ';' } else { ',' }
+  var reader = csv.named_reader(text, separator) catch e { fail mistake("{e}") }
 
   // An empty or unrelated file must not pass for a list with nothing in it.
   reader.rename_columns(name => name.trim().lower_ascii()) catch e { fail mistake("{e}") }
@@ -23,9 +22,20 @@ pub fn each_row<Row: csv.Csv + Owned>(text: Str, handle: fn(Row) fails Mistake) 
   loop {
     has_row = reader.next() catch e { fail mistake("{e}") }
     if not has_row { return }
+    if hides_a_row(reader.row, separator) {
+      fail mistake("line {reader.line}: a quote on this line hides the row below it")
+    }
+
     row = reader.decode<Row>(csv.RecordOptions { trim_cells: true }) catch e { fail mistake("{e}") }
     handle(row) catch e { fail mistake("line {reader.line}: {e.message}") }
   }
+}
+
+// To CSV, all that lies between two ditto marks is one quoted cell. It differs from a note of
+// several lines in that the lines have enough cells to be rows of their own.
+fn hides_a_row(cells: [Text], separator: csv.Separator) -> Bool {
+  lines = cells.join("{Char(separator)}").lines()
+  lines.count(line => line.split(separator).count() >= cells.size) > 1
 }
 
 pub type Name = Text where not it.is_empty(), "can't be blank"
