@@ -89,6 +89,21 @@ test "two ditto marks don't hide the request between them" with scenarios {
   })
 }
 
+test "a station is the same one, whatever can't be seen in its name" with scenarios {
+  (plain, pasted) = each(
+    ("Kolín", "Kolín\u{a0}"),
+    ("Kolín", "Koli\u{301}n"),
+    ("Havlíčkův Brod", "Havlíčkův\u{a0}Brod"),
+    ("Havlíčkův Brod", "Havlíč\u{ad}kův Brod"),
+  )
+
+  row = "KO-HB,Kolín,Havlíčkův Brod"
+  with_example(() => {
+    write_file("track", track_file.replace(row, row.replace(plain, pasted)))
+    expect run_check() == CommandResult { exit_code: 1, stdout: advisory }
+  })
+}
+
 test "output that's lost has its own exit code" with scenarios {
   with_example(() => {
     process = start_command("track trains closures")
