@@ -1,4 +1,6 @@
 // These tests run the real main, with the real glibc, on a simulated machine.
+import random
+import unicode
 import server/scenarios { CommandResult, run_command, start_command, write_file }
 import ./audit
 import ./samples { closures_header, trains_header }
@@ -100,6 +102,37 @@ test "a station is the same one, whatever can't be seen in its name" with scenar
   row = "KO-HB,Kolín,Havlíčkův Brod"
   with_example(() => {
     write_file("track", track_file.replace(row, row.replace(plain, pasted)))
+    expect run_check() == CommandResult { exit_code: 1, stdout: advisory }
+  })
+}
+
+// Puts in characters that make no difference to the eye.
+fn disguised(text: Str, edit rng: random.Rng) -> Text {
+  var out = ""
+  for c in text.chars {
+    if rng.below(8) > 0 or c == '\n' {
+      out.push_char(c)
+      continue
+    }
+
+    forms: List<Text> = match c {
+      ' ' => ["\u{a0}", "\u{202f}", "\u{2009}"]
+      ',' => [",\u{a0}", "\u{a0},", "\u{a0} , \u{202f}"]
+      else => [unicode.nfd("{c}"), "{c}\u{ad}", "\u{200b}{c}", "{c}\u{2060}", "\u{feff}{c}"]
+    }
+
+    out.add(forms[rng.below(forms.size)])
+  }
+
+  out
+}
+
+test "files that look the same give the same list" (seed: u32) with scenarios {
+  with_example(() => {
+    var rng = random.new(seed)
+    write_file("track", disguised(track_file, edit rng))
+    write_file("trains", disguised(trains_file, edit rng))
+    write_file("closures", disguised(closures_file, edit rng))
     expect run_check() == CommandResult { exit_code: 1, stdout: advisory }
   })
 }
