@@ -30,7 +30,9 @@
   starts, or could run past 29.12.9999.
 - A quoted cell may have several lines. If two of them could be whole rows, as between two ditto marks, it's refused.
 - The first mistake in any file stops the run, and no list is printed.
-- Names have to match exactly, apart from spaces around them. Headers ignore case, and extra columns are ignored.
+- Names have to match exactly, apart from spaces around them and what can't be seen: the kind of space,
+  a soft hyphen or the like, and how an accent is encoded.
+- Headers ignore case, and extra columns are ignored.
 - A train whose plan is open keeps it. One that only has to wait is listed as diverted.
 - A diversion is planned from the train's origin. It keeps each stop in turn, in full and without
   leaving it early, if the train can still arrive in time, and takes the fastest way between them. It doesn't

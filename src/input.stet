@@ -1,5 +1,6 @@
 // What the readers of the input files share.
 import csv
+import unicode
 
 // Something that the file's author has to correct.
 pub data Mistake { message: Text }
@@ -8,7 +9,8 @@ pub fn mistake(take message: Text) -> Mistake { Mistake { message } }
 
 // Passes each row of a CSV file to `handle`, and adds the line's number to any mistake. Czech
 // spreadsheets separate cells with semicolons, so the separator is taken from the header.
-pub fn each_row<Row: csv.Csv + Owned>(text: Str, handle: fn(Row) fails Mistake) {
+pub fn each_row<Row: csv.Csv + Owned>(file: Str, handle: fn(Row) fails Mistake) {
+  text = as_seen(file)
   (header, _) = text.trim_start().cut('\n')
   separator: csv.Separator = if header.has(';') { ';' } else { ',' }
   var reader = csv.named_reader(text, separator) catch e { fail mistake("{e}") }
@@ -29,6 +31,21 @@ pub fn each_row<Row: csv.Csv + Owned>(text: Str, handle: fn(Row) fails Mistake) 
     row = reader.decode<Row>(csv.RecordOptions { trim_cells: true }) catch e { fail mistake("{e}") }
     handle(row) catch e { fail mistake("line {reader.line}: {e.message}") }
   }
+}
+
+// Evens out what the file's author can't see, or one station could silently become two. Pasted
+// Czech text is full of no-break spaces and soft hyphens.
+fn as_seen(text: Str) -> Text {
+  var plain = ""
+  for c in text.chars {
+    if unicode.category(c) is :space_separator {
+      plain.push(' ')
+    } else if c.is_unsafe_to_print() or not unicode.is_default_ignorable(c) {
+      plain.push_char(c)  // The list shows an unsafe character as U+FFFD.
+    }
+  }
+
+  unicode.nfc(plain)
 }
 
 // To CSV, all that lies between two ditto marks is one quoted cell. It differs from a note of
