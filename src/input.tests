@@ -36,3 +36,13 @@ test "a file is refused, or else each line that was typed is a row" (lines: List
 test "a note may have several lines, and commas in them" {
   expect rows_of("a,b,c,note\n1,2,3,\"one, two, three, four,\n\nand five\"\n4,5,6,\n").size == 2
 }
+
+test "an extra column's name may have the other separator in it" {
+  (separator, other) = each((",", ";"), (";", ","))
+  quote = each("", "\"")
+  header = ["a", "b", "c", "{quote}note{other} if any{quote}"].join(separator)
+  row = ["1", "2{other}5", "3", ""].join(separator)
+  count = each(0, 1, 30)
+  expect rows_of("{header}\n{"{row}\n".repeat(count)}")
+    == List.filled(count, Row { a: "1", b: "2{other}5", c: "3" })
+}
