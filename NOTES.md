@@ -32,7 +32,7 @@
 - The first mistake in any file stops the run, and no list is printed.
 - Names have to match exactly, apart from spaces around them and what can't be seen: the kind of space,
   a soft hyphen or the like, and how an accent is encoded.
-- Headers ignore case, and extra columns are ignored.
+- Headers ignore case, and extra columns are ignored, but two columns may not share a name.
 - A train whose plan is open keeps it. One that only has to wait is listed as diverted.
 - A diversion is planned from the train's origin. It keeps each stop in turn, in full and without
   leaving it early, if the train can still arrive in time, and takes the fastest way between them. It doesn't

@@ -34,7 +34,7 @@ The exit code is 0 if every train can run, 1 if one is stranded, 2 for bad input
 couldn't be written.
 
 ## The files
-They're CSV in UTF-8, with a header, and commas or semicolons. Dates are `7.1.2027` or `2027-01-07`,
+They're CSV in UTF-8, with a header, and commas, semicolons, tabs or bars. Dates are `7.1.2027` or `2027-01-07`,
 and times are those on Czech clocks.
 
 | File | Columns | Meaning |

@@ -8,11 +8,10 @@ pub data Mistake { message: Text }
 pub fn mistake(take message: Text) -> Mistake { Mistake { message } }
 
 // Passes each row of a CSV file to `handle`, and adds the line's number to any mistake. Czech
-// spreadsheets separate cells with semicolons, so the separator is taken from the header.
+// spreadsheets separate cells with semicolons, so the separator is worked out from the file.
 pub fn each_row<Row: csv.Csv + Owned>(file: Str, handle: fn(Row) fails Mistake) {
   text = as_seen(file)
-  (header, _) = text.trim_start().cut('\n')
-  separator: csv.Separator = if header.has(';') { ';' } else { ',' }
+  separator = csv.guess_separator(text)
   var reader = csv.named_reader(text, separator) catch e { fail mistake("{e}") }
 
   // An empty or unrelated file must not pass for a list with nothing in it.
