@@ -45,3 +45,13 @@ summary="Advisory for 10,000 trains and 950 requests: 2,500 stranded, 2,500 dive
 [ "$(grep -c '^  Blocked' out)" = 2500 ]
 [ "$(grep -c '^  Blocked together by: early\([0-9]*\) (crew), late\1 (crew)$' out)" = 2500 ]
 [ "$(grep -c '^  Arrives .*, 10 min late$' out)" = 2500 ]
+
+# A mistyped year, or a delay that's meant as "no limit", takes no longer than any other train.
+expect_quick() {
+  { head -n 2 trains.csv; echo "$1"; } > two.csv
+  timeout 10 "$PROGRAM" track.csv two.csv closures.csv > out || [ $? = 1 ]
+  [ "$(head -n 1 out)" = "Advisory for 2 trains and 950 requests: $2." ]
+}
+
+expect_quick "X,diesel,7.1.7027,22:00,1.0,line1.0,30" "1 stranded, 0 diverted, 1 as planned"
+expect_quick "X,diesel,7.1.2027,22:00,1.0,link1.0,999999999" "1 stranded, 1 diverted, 0 as planned"
