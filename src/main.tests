@@ -161,6 +161,37 @@ test "the printed list is the model's" (seed: u32) with scenarios {
   with_example(() => { _ = audited_list(seed) })
 }
 
+type Year = Int where 2029 <= it <= 7999
+type Digits = Int where 2 <= it <= 9
+
+// The far train's line is shut for good, in one of several ways, and the other takes 10 minutes
+// more. Any work that's done for each night up to its deadline makes this run out of time.
+test "a train in any year, with any delay, is judged quickly and leaves the others alone" (
+  seed: u32,
+  year: Year,
+  digits: Digits,
+) with scenarios {
+  shifts = each("00:00,24:00", "00:00,23:59", "06:00,18:00 18:05,06:00")
+  with_example(() => {
+    others = audited_list(seed).split_text("\n\n").map(part => part.trim())[1..]
+    week = Week.from_seed(seed)
+    train = "far,diesel,1.1.{year},23:00,X,shut,{"9".repeat(digits)}\n"
+    rows = shifts.words().map(hours => "W,x,shut,1.1.2020,31.12.9999,{hours}\n")
+    write_file("track", week.track_csv() + "shut,X,Y,10,no\nspare,X,Y,20,no\n")
+    write_file("trains", week.trains_csv() + train)
+    write_file("closures", week.closures_csv + rows.join(""))
+
+    printed = run_check().stdout.split_text("\n\n").map(part => part.trim())
+    expect printed[1..printed.size - 1] == others
+    expect printed.last() == """
+      DIVERTED far (diesel), 1.1.{year} 23:00 from X to Y
+        Planned route closed by: W (x)
+        Arrives 1.1.{year} 23:20, 10 min late
+          23:00  23:20  spare  X to Y
+      """
+  })
+}
+
 test "it's the model's on 400 fixed weeks, which have every kind of line" with scenarios {
   set_time_limit(120s)
   with_example(() => {
