@@ -57,10 +57,10 @@ pub fn closed(lines: [Str]) -> Railway {
   requested(rows)
 }
 
-// Reads rows of the closures file, for trains that run on 7.1.2027 and the next day.
+// Reads rows of the closures file, for trains that run in the two years from 7.1.2027.
 pub fn requested(rows: Str) -> Railway {
   track = small_track()
-  period = Window { start: at("00:00"), end: at("00:00") + 48h }
+  period = Window { start: at("00:00"), end: at("00:00") + 730 * 24h }
   Railway { closures: Closures.read("{closures_header}{rows}", track, period), track }
 }
 

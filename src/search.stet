@@ -1,8 +1,9 @@
 // Finds the route that arrives first, by Dijkstra's algorithm. A train may wait at any station, so
-// reaching one earlier never hurts, and one time for each station is enough.
-import ./closures { Closure, RequestId }
+// reaching one earlier never hurts, and one time for each station is enough. A station is visited
+// again when a closure beside it ends, so no night after the train's arrival is ever waited out.
+import ./closures { RequestId }
 import ./routes { Leg, Railway, Trip, fits_track, is_open, is_route, never_leaves, strands }
-import ./track { SectionId, StationId }
+import ./track { SectionId, StationId, Track }
 
 pub fn fastest_route(railway: Railway, in_force: Set<RequestId>, trip: Trip) -> List<Leg>? {
   claim if result is some(legs) { is_route(railway, in_force, trip, legs) }
@@ -12,7 +13,7 @@ pub fn fastest_route(railway: Railway, in_force: Set<RequestId>, trip: Trip) -> 
   if trip.departs > trip.deadline { return none }
   var search = Search { trip }
   search.queue.push((trip.departs, trip.origin), is_earlier)
-  while search.next_station() is some((time, station)) {
+  while search.next_visit() is some((time, station)) {
     // The first makes any route that's found safe, and the second makes "no route" true.
     invariant search.trip == trip and search.is_sound(railway, in_force)
     invariant search.misses_nothing(railway, in_force)
@@ -32,7 +33,7 @@ type Search {
   trip: Trip,
   // The leg that reaches each station soonest, of those found so far.
   arrivals: Map<StationId, Leg> = Map(),
-  // The stations that are still to be explored. An entry is stale once a sooner arrival is found.
+  // When to try the sections at a station: on arriving there, and after waiting for one to open.
   queue: Heap<(Moment, StationId)> = Heap(),
 }
 
@@ -42,12 +43,12 @@ fn Search.time_at(self, station: StationId) -> Moment? {
   if station == @trip.origin { @trip.departs } else { @arrivals.get(station)?.leaves }
 }
 
-spec fn Search.reaches(self, station: StationId, latest: Moment) -> Bool {
+fn Search.reaches(self, station: StationId, latest: Moment) -> Bool {
   @time_at(station) is some(time) and time <= latest
 }
 
-spec fn Search.is_queued(self, station: StationId) -> Bool {
-  @time_at(station) is some(time) and @queue.items().has((time, station))
+spec fn Search.is_queued(self, station: StationId, latest: Moment) -> Bool {
+  any visit in @queue.items() { visit.1 == station and visit.0 <= latest }
 }
 
 spec fn is_usable(railway: Railway, in_force: Set<RequestId>, trip: Trip, leg: Leg) -> Bool {
@@ -57,9 +58,9 @@ spec fn is_usable(railway: Railway, in_force: Set<RequestId>, trip: Trip, leg: L
     and leg.from != trip.avoids
 }
 
-// Each arrival is by a usable leg, from a station that's reached in time for it.
+// Each arrival is by a usable leg, from a station that's reached in time for it. So is each visit.
 spec fn Search.is_sound(self, railway: Railway, in_force: Set<RequestId>) -> Bool {
-  every station: StationId {
+  (every visit in @queue.items() { @reaches(visit.1, visit.0) }) and every station: StationId {
     if @arrivals.get(station) is some(leg) {
       leg.to == station
         and leg.from != @trip.destination
@@ -70,40 +71,50 @@ spec fn Search.is_sound(self, railway: Railway, in_force: Set<RequestId>) -> Boo
   }
 }
 
-// Only a queued station can be the destination, or have a leg that improves on an arrival.
+// The leg would improve on no arrival, or else there's a visit to come that's in time for it.
+spec fn Search.accounts_for(self, leg: Leg) -> Bool {
+  @reaches(leg.to, leg.leaves) or @is_queued(leg.from, leg.enters)
+}
+
+// Neither the destination, nor any leg that the train could be in time for, has been passed over.
 spec fn Search.misses_nothing(self, railway: Railway, in_force: Set<RequestId>) -> Bool {
-  (@time_at(@trip.destination) is none or @is_queued(@trip.destination)) and every leg: Leg {
-    if is_usable(railway, in_force, @trip, leg) and @reaches(leg.from, leg.enters) {
-      @is_queued(leg.from) or @reaches(leg.to, leg.leaves)
+  (if @time_at(@trip.destination) is some(time) { @is_queued(@trip.destination, time) })
+    and every leg: Leg {
+      if is_usable(railway, in_force, @trip, leg) and @reaches(leg.from, leg.enters) {
+        @accounts_for(leg)
+      }
     }
-  }
 }
 
-// No station is reached later than before or has left the queue, and each that's sooner is queued.
+// No visit has left the queue, no station is reached later, and each that's sooner is queued.
 spec fn Search.improves_on(self, before: Search) -> Bool {
-  @trip == before.trip and every station: StationId {
-    (if before.time_at(station) is some(time) { @reaches(station, time) })
-      and (@is_queued(station)
-        or (@time_at(station) == before.time_at(station) and not before.is_queued(station)))
-  }
+  @trip == before.trip
+    and (every visit in before.queue.items() { @queue.items().has(visit) })
+    and every station: StationId {
+      @time_at(station) == before.time_at(station)
+        or (@time_at(station) is some(time)
+          and not before.reaches(station, time)
+          and @queue.items().has((time, station)))
+    }
 }
 
-fn Search.next_station(edit self) -> (Moment, StationId)? {
-  claim if result is some((time, station)) { @time_at(station) == time } else { @queue.is_empty() }
-  claim every station: StationId {
-    if (old self).is_queued(station) {
-      result is some((_, next)) and (next == station or @is_queued(station))
-    }
+// Closures that end together queue the same visit, and its copies would multiply night by night.
+fn Search.next_visit(edit self) -> (Moment, StationId)? {
+  claim if result is none { @queue.is_empty() }
+  claim every visit: (Moment, StationId) {
+    (old @queue).items().has(visit) == (result == visit or @queue.items().has(visit))
   }
 
-  loop {
-    invariant every station: StationId {
-      if (old self).is_queued(station) { @is_queued(station) }
+  next = try @queue.pop(is_earlier)
+  while @queue.peek() == next {
+    invariant every visit: (Moment, StationId) {
+      (old @queue).items().has(visit) == (next == visit or @queue.items().has(visit))
     }
 
-    (time, station) = try @queue.pop(is_earlier)
-    if @time_at(station) == time { return (time, station) }
+    @queue.pop(is_earlier)
   }
+
+  next
 }
 
 fn Search.explore(
@@ -118,34 +129,61 @@ fn Search.explore(
   claim @is_sound(railway, in_force) and @improves_on(old self)
   claim every leg: Leg {
     if is_usable(railway, in_force, @trip, leg) and leg.from == station and time <= leg.enters {
-      @reaches(leg.to, leg.leaves)
+      @accounts_for(leg)
     }
   }
 
   sections = railway.track.stations[station].sections
-  for tried, section in sections {
+  for tried, id in sections {
     invariant @is_sound(railway, in_force) and @improves_on(old self)
     invariant every leg: Leg {
       if is_usable(railway, in_force, @trip, leg) and leg.from == station and time <= leg.enters {
-        @reaches(leg.to, leg.leaves) or sections[tried..].has(leg.section)
+        @accounts_for(leg) or sections[tried..].has(leg.section)
       }
     }
 
-    if earliest_leg(railway, in_force, @trip, section, station, time) is some(leg) { @offer(leg) }
+    leg = leg_over(railway.track, @trip, id, station, time) else continue
+    @offer(railway, in_force, leg)
   }
 }
 
-fn Search.offer(edit self, leg: Leg) {
-  proved require @trip.departs <= leg.leaves
-  claim @improves_on(old self) and @reaches(leg.to, leg.leaves)
-  claim every station: StationId {
-    @arrivals.get(station) == (old @arrivals).get(station)
-      or (station == leg.to and @arrivals.get(station) == leg)
+// The run over a section that starts at this time, if the trip allows it when nothing is closed.
+fn leg_over(track: Track, trip: Trip, id: SectionId, from: StationId, enters: Moment) -> Leg? {
+  section = track.sections[id]
+  leaves = enters + section.running_time
+  if leaves > trip.deadline or from == trip.avoids or not trip.traction.can_use(section) {
+    return none
   }
 
-  if @time_at(leg.to) is some(best) and best <= leg.leaves { return }
-  @arrivals[leg.to] = leg
-  @queue.push((leg.leaves, leg.to), is_earlier)
+  Leg { section: id, from, to: try section.far_end(from), enters, leaves }
+}
+
+// Takes the leg if it's the soonest so far, or waits if its section is closed.
+fn Search.offer(edit self, railway: Railway, in_force: Set<RequestId>, leg: Leg) {
+  proved require @is_sound(railway, in_force) and @reaches(leg.from, leg.enters)
+  proved require fits_track(railway.track, @trip.traction, leg) and leg.leaves <= @trip.deadline
+  proved require leg.from != @trip.avoids and leg.from != @trip.destination
+  claim @is_sound(railway, in_force) and @improves_on(old self)
+
+  // Waiting for a closure to end skips no gap, since any start before then would run into it too.
+  claim every later: Leg {
+    if later == Leg { ..leg, enters: later.enters, leaves: later.leaves }
+        and leg.enters <= later.enters
+        and leg.leaves <= later.leaves
+        and is_open(railway.closures, in_force, later) {
+      @accounts_for(later)
+    }
+  }
+
+  if @reaches(leg.to, leg.leaves) { return }
+  closures = railway.closures.on(leg.section)
+  if closures.first_where(closure => closure.blocks(in_force, leg.enters, leg.leaves))
+      is some(closure) {
+    @queue.push((closure.window.end, leg.from), is_earlier)
+  } else {
+    @arrivals[leg.to] = leg
+    @queue.push((leg.leaves, leg.to), is_earlier)
+  }
 }
 
 fn Search.trace_back(self, railway: Railway, in_force: Set<RequestId>) -> List<Leg> {
@@ -167,88 +205,11 @@ fn Search.trace_back(self, railway: Railway, in_force: Set<RequestId>) -> List<L
   legs
 }
 
-// The first run over a section for a train that's ready at one of its ends.
-fn earliest_leg(
-  railway: Railway,
-  in_force: Set<RequestId>,
-  trip: Trip,
-  id: SectionId,
-  from: StationId,
-  ready: Moment,
-) -> Leg? {
-  claim if result is some(leg) {
-    is_usable(railway, in_force, trip, leg) and leg.from == from and ready <= leg.enters
-  }
-
-  claim every other: Leg {
-    if is_usable(railway, in_force, trip, other)
-        and other.section == id
-        and other.from == from
-        and ready <= other.enters {
-      result is some(leg) and leg.to == other.to and leg.leaves <= other.leaves
-    }
-  }
-
-  section = railway.track.sections[id]
-  if from == trip.avoids or not trip.traction.can_use(section) { return none }
-  to = try section.far_end(from)
-  closures = railway.closures.on(id)
-  enters = try first_gap(closures, in_force, ready, section.running_time, trip.deadline)
-  Leg { section: id, from, to, enters, leaves: enters + section.running_time }
-}
-
-spec fn is_gap(
-  closures: [Closure],
-  in_force: Set<RequestId>,
-  start: Moment,
-  length: Duration,
-) -> Bool {
-  every closure in closures {
-    if in_force.has(closure.request) {
-      start + length <= closure.window.start or closure.window.end <= start
-    }
-  }
-}
-
-// The start of the first gap of this length between the closures, which may be in any order.
-// Stopping at the deadline matters, since a closure around the clock has no gap for months.
-fn first_gap(
-  closures: [Closure],
-  in_force: Set<RequestId>,
-  ready: Moment,
-  length: Duration,
-  deadline: Moment,
-) -> Moment? {
-  claim if result is some(start) {
-    ready <= start and start + length <= deadline and is_gap(closures, in_force, start, length)
-  }
-
-  claim every other: Moment {
-    if ready <= other and other + length <= deadline and is_gap(closures, in_force, other, length) {
-      result is some(start) and start <= other
-    }
-  }
-
-  var start = ready
-  while start + length <= deadline {
-    // Waiting for a closure to end skips no gap, since any start before then would run into it too.
-    invariant every other: Moment {
-      if ready <= other < start { not is_gap(closures, in_force, other, length) }
-    }
-
-    closure = closures.first_where(closure => closure.blocks(in_force, start, start + length))
-      else return start
-    start = closure.window.end
-  }
-
-  none
-}
-
 // Once nothing is queued, the search has kept up with any route, so it would have met the
 // destination.
 proof fn no_route_is_left(railway: Railway, in_force: Set<RequestId>, search: Search, legs: [Leg]) {
   require search.misses_nothing(railway, in_force)
-  require every station: StationId { not search.is_queued(station) }
+  require search.queue.is_empty()
   claim not is_route(railway, in_force, search.trip, legs)
 
   if is_route(railway, in_force, search.trip, legs) {

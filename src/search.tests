@@ -1,6 +1,6 @@
 import ./closures { RequestId }
 import ./model { Night }
-import ./samples { at, closed, describe, read_night, train }
+import ./samples { at, closed, describe, read_night, requested, train }
 
 // The train is planned to leave A at 22:00, and to reach C at 22:20.
 fn route(traction: Str, max_delay: Int, lines: [Str]) -> Text {
@@ -30,6 +30,14 @@ test "a train may touch a closure's ends, but not overlap them" {
 test "a train waits for a gap that's long enough, whatever the order of the closures" {
   lines = ["bc 22:34 23:00", "bc 22:21 22:24", "bc 21:00 22:12", "aw 21:00 04:00"]
   expect route("electric", 30, lines) == "ab 22:00-22:10, bc 22:24-22:34"
+}
+
+test "a train waits out a year of nights that end together on all its lines" {
+  rows = ["ab", "aw", "ad"].map(section => "V,x,{section},7.1.2027,6.1.2028,00:00,23:59\n")
+  railway = requested(rows.join(""))
+  trip = train("T,diesel,7.1.2027,22:00,A,ab,999999").trip
+  legs = fastest_route(railway, railway.closures.all_requests(), trip) else panic("it can wait")
+  expect legs.map(leg => leg.enters) == [at("23:59") + 364 * 24h]
 }
 
 test "it arrives as early as the model does" (seed: u32) {
