@@ -6,24 +6,45 @@ import zone { LocalTime, Zone }
 import ./calendar
 import ./input { mistake }
 
-const prague: Zone = tzdata.load("Europe/Prague") else panic("the tz database has Prague")
+// Czech clocks are never behind UTC, nor further ahead of it than this.
+pub const max_lead = 2h
 
-pub spec fn shows(moment: Moment, date: Date, clock: TimeOfDay) -> Bool {
-  prague.shows(moment, LocalTime { date, time: clock })
+const start_of_calendar = Date { year: 0, month: 1, day: 1 }.start_of_day()
+
+// The zone library only promises that an offset is under eight days.
+type Clocks { zone: Zone }
+  claim every moment: Moment {
+    if start_of_calendar <= moment { is_near_utc(@zone, moment) }
+  }
+
+fn is_near_utc(clocks: Zone, moment: Moment) -> Bool {
+  0s <= clocks.offset_at(moment).seconds * 1s <= max_lead
 }
 
-// No time on a date is further than this from the date's start in UTC. A day or two would do for
-// Prague, but the zone library only promises that an offset is under eight days.
-pub const max_shift = 9 * 24h
+fn Clocks.new(take clocks: Zone) -> Clocks {
+  var since = start_of_calendar
+  while is_near_utc(clocks, since) {
+    invariant every moment: Moment {
+      if start_of_calendar <= moment < since { is_near_utc(clocks, moment) }
+    }
 
-pub spec fn is_near(moment: Moment, date: Date) -> Bool {
-  date.start_of_day() - max_shift <= moment <= date.start_of_day() + max_shift
+    since = clocks.next_change(since) else return Clocks { zone: clocks }
+  }
+
+  panic("Czech clocks are within max_lead of UTC")
+}
+
+// Every clock change is checked as the program is built.
+const prague = Clocks(tzdata.load("Europe/Prague") else panic("the tz database has Prague"))
+
+pub spec fn shows(moment: Moment, date: Date, clock: TimeOfDay) -> Bool {
+  prague.zone.shows(moment, LocalTime { date, time: clock })
 }
 
 // The earliest and the latest moment that a clock time may mean. They differ only in the hour
 // that's repeated in autumn, or skipped in spring.
 pub fn readings(date: Date, clock: TimeOfDay) -> (Moment, Moment) {
-  claim is_near(result.0, date) and is_near(result.1, date)
+  claim date.at(clock) - max_lead <= result.0 and result.1 <= date.at(clock)
 
   // Every moment at which the clocks show this time lies between the two.
   claim if 0 < date.year < 9999 {
@@ -36,24 +57,27 @@ pub fn readings(date: Date, clock: TimeOfDay) -> (Moment, Moment) {
     }
   }
 
-  match prague.to_moment(LocalTime { date, time: clock }) {
+  (earliest, latest) = match prague.zone.to_moment(LocalTime { date, time: clock }) {
     :unique(moment) => (moment, moment)
-    :ambiguous(earliest, latest) | :skipped(earliest, latest) => (earliest, latest)
+    :ambiguous(first, second) | :skipped(first, second) => (first, second)
   }
+
+  // These bounds change nothing, but the library's claims don't show that of a skipped time.
+  (max(earliest, date.at(clock) - max_lead), min(latest, date.at(clock)))
 }
 
 // Reads a time that has to mean one moment, such as 23:10, or 02:30 CEST in the repeated hour.
 pub fn read_moment(date: Date, text: Str) -> Moment {
   (clock_text, zone_name) = text.cut(' ')
   clock = calendar.read_time(clock_text)
-  candidates: List<Moment> = match prague.to_moment(LocalTime { date, time: clock }) {
+  candidates: List<Moment> = match prague.zone.to_moment(LocalTime { date, time: clock }) {
     :unique(moment) => [moment]
     :ambiguous(first, second) => [first, second]
     :skipped(_, _) => []
   }
 
   match candidates.filter(
-    moment => zone_name is none or zone_name == prague.offset_at(moment).name
+    moment => zone_name is none or zone_name == prague.zone.offset_at(moment).name
   ) {
     [moment] => moment
     [] => fail mistake("Czech clocks never show {text} on {date}")
@@ -63,9 +87,11 @@ pub fn read_moment(date: Date, text: Str) -> Moment {
 
 // As in 23:10. A time in the repeated hour gets CEST or CET.
 pub fn show_time(moment: Moment) -> Text {
-  is_repeated = prague.to_moment(prague.to_local(moment)) is :ambiguous(_, _)
-  prague.format(if is_repeated { "%H:%M %Z" } else { "%H:%M" }, moment)
+  is_repeated = prague.zone.to_moment(prague.zone.to_local(moment)) is :ambiguous(_, _)
+  prague.zone.format(if is_repeated { "%H:%M %Z" } else { "%H:%M" }, moment)
 }
 
 // As in 7.1.2027 23:10.
-pub fn show(moment: Moment) -> Text { "{prague.format("%-d.%-m.%Y", moment)} {show_time(moment)}" }
+pub fn show(moment: Moment) -> Text {
+  "{prague.zone.format("%-d.%-m.%Y", moment)} {show_time(moment)}"
+}

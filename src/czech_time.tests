@@ -23,3 +23,16 @@ test "a time that the clocks never show is refused" {
     ..,
   }
 }
+
+test "the readings of a skipped time are by the clocks before and after, at every change" {
+  var change = Date { year: 1000, month: 1, day: 1 }.start_of_day()
+  while prague.zone.next_change(change) is some(next) {
+    before = prague.zone.offset_at(change).seconds * 1s
+    after = prague.zone.offset_at(next).seconds * 1s
+    change = next
+    if after <= before { continue }
+
+    wall = change + before
+    expect readings(time.date(wall), time.time_of_day(wall)) == (wall - after, wall - before)
+  }
+}

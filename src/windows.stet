@@ -1,7 +1,7 @@
 // Turns a request's nightly hours into stretches of real time.
 import time { Date, TimeOfDay }
 import ./calendar
-import ./czech_time { max_shift, shows }
+import ./czech_time { max_lead, shows }
 import ./input { mistake }
 
 // Includes its start, and not its end.
@@ -26,13 +26,20 @@ pub fn Hours.read(from: Str, until: Str) -> Hours {
 
 fn Hours.ends_next_day(self) -> Bool { @until.ms_since_midnight() <= @from.ms_since_midnight() }
 
+// Whatever the clocks do, a window lies between these two, counted from its date's start in UTC.
+fn Hours.earliest_start(self) -> Duration { @from.ms_since_midnight() * 1ms - max_lead }
+
+fn Hours.latest_end(self) -> Duration {
+  @until.ms_since_midnight() * 1ms + if @ends_next_day() { 24h } else { 0h }
+}
+
 // The window that starts on this date. If a clock change leaves either end in doubt, it covers both
 // readings, since the crew may be on the track in either.
 pub fn Hours.starting_on(self, date: Date) -> Window {
   claim never panics
   claim terminates
-  claim date.start_of_day() - max_shift <= result.start
-  claim result.end <= date.start_of_day() + 24h + max_shift
+  claim date.start_of_day() + @earliest_start() <= result.start
+  claim result.end <= date.start_of_day() + @latest_end()
 
   // It starts when the clocks first show `from`, and ends when they last show `until`. That's on
   // the next day unless `until` is the later time.
@@ -52,7 +59,7 @@ pub fn Hours.starting_on(self, date: Date) -> Window {
 
   // The calendar's last night has no morning. Every train has arrived before it.
   end_date = date.plus_days(if @ends_next_day() { 1 } else { 0 })
-    else return Window { start, end: start + 24h }
+    else return Window { start, end: date.start_of_day() + @latest_end() }
   (_, end) = czech_time.readings(end_date, @until)
   Window { start, end }
 }
@@ -70,8 +77,8 @@ pub fn Hours.windows_in(self, period: Window, first: Date, last: Date) -> List<W
       == (@gives(window, first, last) and window.start < period.end and period.start < window.end)
   }
 
-  earliest = time.date(period.start - 24h - max_shift)
-  latest = time.date(period.end + max_shift)
+  earliest = time.date(period.start - @latest_end())
+  latest = time.date(period.end - @earliest_start())
   dates = max(first, earliest).through(min(last, latest))
   windows = dates.map(date => @starting_on(date))
   prove every date: Date {
