@@ -76,7 +76,7 @@ worded. Between those points they hold for any input, in any order.
   deadline is the planned arrival plus `max_delay`. Its name, traction, origin and departure are its row's.
 
 **Nights** (src/closures.stet, src/windows.stet)
-- Every night in a row's range of dates is kept if it overlaps any train's trip, and no night is made up.
+- A run over a section is checked against every night that a row asks for there, and no night is made up.
 - A window starts when Czech clocks first show `from` on its date, and ends when they last show
   `until`, on the next day unless `until` is the later time. This leaves out a time that the clocks
   skip, and the years from 9998 on. It trusts the built-in time zone data.

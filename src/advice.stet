@@ -20,9 +20,7 @@ pub data Blockage {
 
 // Returns a verdict for each train, in the same order.
 pub fn advise(railway: Railway, trains: [Train]) -> List<Verdict> {
-  proved require every train in trains {
-    train.fits(railway.track) and railway.closures.covers(train.trip.departs, train.trip.deadline)
-  }
+  proved require every train in trains { train.fits(railway.track) }
 
   claim result.size == trains.size
   claim every i, verdict in result {
@@ -54,8 +52,7 @@ spec fn legs_to_run(train: Train, verdict: Verdict) -> [Leg] {
   }
 }
 
-// At some moment the train shares the section with a crew, or it's electric and has no wire. This
-// goes by the rows that the crews wrote, and not by the nights that were kept.
+// At some moment the train shares the section with a crew, or it's electric and has no wire.
 spec fn is_dangerous(railway: Railway, train: Train, leg: Leg) -> Bool {
   meets_crew = any closure: Closure, moment: Moment {
     railway.closures.is_booked(leg.section, closure)

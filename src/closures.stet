@@ -17,66 +17,72 @@ pub data Booking { request: RequestId, section: SectionId, first: Date, last: Da
 // One night of a request, on one section.
 pub data Closure { request: RequestId, window: Window }
 
-// A train may leave a section just as it closes, or enter just as it opens.
-pub fn Closure.blocks(self, in_force: Set<RequestId>, enters: Moment, leaves: Moment) -> Bool {
-  @window.start < leaves and enters < @window.end and in_force.has(@request)
-}
-
+// The rows are kept as they're written, since one of them may ask for millions of nights.
 pub type Closures {
   pub readonly requests: List<Request> = [],
-  bookings: List<Booking> = [],
-  period: Window?,  // when trains run
-  by_section: Map<SectionId, List<Closure>> = Map(),
+  by_section: Map<SectionId, List<Booking>> = Map(),
 }
-  // Of the nights that were asked for, none that overlaps the period is lost, and none is made up.
-  claim every section: SectionId, closure: Closure {
-    is_kept(@by_section, section, closure)
-      == (any_asks_for(@bookings, section, closure) and overlaps(@period, closure.window))
+
+fn Closures.on(self, section: SectionId) -> [Booking] { @by_section.get(section) else [] }
+
+spec fn Booking.asks_for(self, closure: Closure) -> Bool {
+  @request == closure.request and @hours.gives(closure.window, @first, @last)
+}
+
+spec fn any_asks_for(bookings: [Booking], closure: Closure) -> Bool {
+  any booking in bookings { booking.asks_for(closure) }
+}
+
+// Some row asks for this night on this section.
+pub spec fn Closures.is_booked(self, section: SectionId, closure: Closure) -> Bool {
+  any_asks_for(@on(section), closure)
+}
+
+// The nights of the requests in force that close a section at some time in this period.
+pub fn Closures.during(
+  self,
+  in_force: Set<RequestId>,
+  section: SectionId,
+  period: Window,
+) -> List<Closure> {
+  claim every closure: Closure {
+    result.has(closure)
+      == (@is_booked(section, closure)
+        and in_force.has(closure.request)
+        and closure.window.overlaps(period))
   }
 
-spec fn is_kept(
-  by_section: Map<SectionId, List<Closure>>,
-  section: SectionId,
-  closure: Closure,
-) -> Bool {
-  by_section.get(section) is some(nights) and nights.has(closure)
+  var nights = List<Closure>()
+  for tried, booking in @on(section) {
+    invariant every closure: Closure {
+      nights.has(closure)
+        == (any_asks_for(@on(section)[..tried], closure)
+          and in_force.has(closure.request)
+          and closure.window.overlaps(period))
+    }
+
+    if in_force.has(booking.request) { nights.extend(booking.during(period)) }
+  }
+
+  nights
 }
 
-spec fn Booking.asks_for(self, section: SectionId, closure: Closure) -> Bool {
-  @section == section
-    and @request == closure.request
-    and @hours.gives(closure.window, @first, @last)
+fn Booking.during(self, period: Window) -> List<Closure> {
+  claim every closure: Closure {
+    result.has(closure) == (@asks_for(closure) and closure.window.overlaps(period))
+  }
+
+  @hours.windows_in(period, @first, @last).map(window => Closure { request: @request, window })
 }
 
-spec fn any_asks_for(bookings: [Booking], section: SectionId, closure: Closure) -> Bool {
-  any booking in bookings { booking.asks_for(section, closure) }
-}
-
-spec fn overlaps(period: Window?, window: Window) -> Bool {
-  period is some(span) and window.start < span.end and span.start < window.end
-}
-
-// Some row asks for this night on this section, whether or not the night was kept.
-pub spec fn Closures.is_booked(self, section: SectionId, closure: Closure) -> Bool {
-  any_asks_for(@bookings, section, closure)
-}
-
-// The nights that were kept are all that matter between these two moments.
-pub spec fn Closures.covers(self, start: Moment, end: Moment) -> Bool {
-  @period is some(period) and period.start <= start and end <= period.end
-}
-
-pub fn Closures.on(self, section: SectionId) -> [Closure] { @by_section.get(section) else [] }
-
-// The requests that close anything while trains run.
 pub fn Closures.all_requests(self) -> Set<RequestId> {
-  claim every section: SectionId {
-    every closure in @on(section) { result.has(closure.request) }
+  claim every section: SectionId, closure: Closure {
+    if @is_booked(section, closure) { result.has(closure.request) }
   }
 
   var all = Set<RequestId>()
-  for _, closures in @by_section {
-    for closure in closures { all.add(closure.request) }
+  for _, bookings in @by_section {
+    for booking in bookings { all.add(booking.request) }
   }
 
   all
@@ -94,11 +100,8 @@ data Row {
 
 Row is csv.Csv
 
-// Checks every row, but keeps only the nights that overlap the period in which trains run.
-pub fn Closures.read(text: Str, track: Track, period: Window?) -> Closures {
-  claim if succeeds { result.period == period }
-
-  var closures = Closures { period }, ids = Map<Request, RequestId>()
+pub fn Closures.read(text: Str, track: Track) -> Closures {
+  var closures = Closures {}, ids = Map<Request, RequestId>()
   input.each_row<Row>(text, row => {
     request = ids.get_or_insert(Request { name: row.request, crew: row.crew }, RequestId(ids.size))
     closures.add(read_booking(row, track, request))
@@ -117,22 +120,12 @@ fn read_booking(row: Row, track: Track, request: RequestId) -> Booking {
 }
 
 fn Closures.add(edit self, booking: Booking) {
-  claim @bookings == old @bookings + [booking]
-
-  @bookings.push(booking)
-
-  period = @period else return
-  windows = booking.hours.windows_in(period, booking.first, booking.last)
-  nights = windows.map(window => Closure { request: booking.request, window })
-  prove every closure: Closure {
-    nights.has(closure)
-      == (booking.asks_for(booking.section, closure) and overlaps(period, closure.window))
+  // No night that was asked for is lost, and none is made up.
+  claim every section: SectionId, closure: Closure {
+    @is_booked(section, closure)
+      == ((old self).is_booked(section, closure)
+        or (section == booking.section and booking.asks_for(closure)))
   }
 
-  @by_section.get_or_insert(booking.section, []).extend(nights)
-  prove every section: SectionId, closure: Closure {
-    is_kept(@by_section, section, closure)
-      == (is_kept(old @by_section, section, closure)
-        or (section == booking.section and nights.has(closure)))
-  }
+  @by_section.get_or_insert(booking.section, []).push(booking)
 }

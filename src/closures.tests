@@ -2,16 +2,16 @@ import ./czech_time
 import ./input { Mistake }
 import ./samples { at, closures_header, small_track }
 
-// Trains run from the start of 7.1.2027 to the end of the next day.
-fn read_rows(rows: Str) -> Closures {
+fn read_rows(rows: Str) -> Closures { Closures.read("{closures_header}{rows}", small_track()) }
+
+// From the start of 7.1.2027 to the end of the next day.
+fn nights(closures: Closures, section: Str) -> List<Closure> {
   period = Window { start: at("00:00"), end: at("00:00") + 48h }
-  Closures.read("{closures_header}{rows}", small_track(), period)
+  closures.during(closures.all_requests(), small_track().section_named(section), period)
 }
 
 fn starts(row: Str) -> List<Text> {
-  closures = read_rows(row)
-  closures.on(small_track().section_named("ab"))
-    .map(closure => czech_time.show(closure.window.start))
+  nights(read_rows(row), "ab").map(closure => czech_time.show(closure.window.start))
 }
 
 test "a window starts on each date from the first to the last" {
@@ -20,7 +20,7 @@ test "a window starts on each date from the first to the last" {
   expect starts("V,x,bc,7.1.2027,,22:00,04:00").is_empty()
 }
 
-test "an endless request keeps the nights that matter, including the one before the first train" {
+test "an endless request gives the nights in a period, including the one that starts before it" {
   expect starts("V,x,ab,1.1.1000,31.12.9999,22:00,04:00")
     == ["6.1.2027 22:00", "7.1.2027 22:00", "8.1.2027 22:00"]
 }
@@ -29,7 +29,7 @@ test "rows are one request only if they have the same name and the same crew" {
   night = "7.1.2027,,22:00,04:00\n"
   closures = read_rows("V,x,ab,{night}V,y,ab,{night}V,x,bc,{night}")
   expect closures.requests == [Request { name: "V", crew: "x" }, Request { name: "V", crew: "y" }]
-  expect closures.by_section.map((_, nights) => nights.map(closure => Int(closure.request)))
+  expect ["ab", "bc"].map(section => nights(closures, section).map(found => Int(found.request)))
     == [[0, 1], [0]]
 }
 
@@ -43,5 +43,5 @@ test "a bad row is refused even if no train runs" {
     ",x,ab,7.1.2027,,22:00,04:00",
   )
 
-  expect Closures.read("{closures_header}{row}", small_track(), none) fails Mistake { .. }
+  expect read_rows(row) fails Mistake { .. }
 }

@@ -76,12 +76,12 @@ fn on_planned_section(railway: Railway, in_force: Set<RequestId>, train: Train, 
 
   for planned in train.plan {
     section = railway.track.sections[planned.section]
+    moved = Leg { ..leg, section: planned.section }
     serves = section.far_end(leg.from) == leg.to
       and leg.enters + section.running_time == leg.leaves
       and train.trip.traction.can_use(section)
-      and not railway.closures.on(planned.section)
-        .any(closure => closure.blocks(in_force, leg.enters, leg.leaves))
-    if serves { return Leg { ..leg, section: planned.section } }
+      and moved.runs_into(railway.closures, in_force).is_empty()
+    if serves { return moved }
   }
 
   leg

@@ -21,7 +21,7 @@ fn diversion(route: Str, max_delay: Int, closed: Str, until: Str) -> Text {
   track = Track.read(double_line)
   trains = timetable.read("{trains_header}T,electric,7.1.2027,22:00,A,{route},{max_delay}", track)
   rows = closed.words().map(section => "V,crew,{section},7.1.2027,,21:00,{until}\n").join("")
-  closures = Closures.read("{closures_header}{rows}", track, timetable.period(trains))
+  closures = Closures.read("{closures_header}{rows}", track)
   found = find(Railway { track, closures }, closures.all_requests(), trains[0]) else return "none"
   legs = found.legs.map(leg => "{track.sections[leg.section].name} {show_time(leg.enters)}")
   (legs + found.missed_stops.map(station => "misses {track.stations[station].name}")).join(", ")

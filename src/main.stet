@@ -34,8 +34,7 @@ fn read_file<T: Owned>(file: cli.File, parse: fn(Str) -> T fails Mistake) -> T {
 fn read_inputs(options: Options) -> (Railway, List<Train>) {
   track = read_file(options.track, text => Track.read(text))
   trains = read_file(options.trains, text => timetable.read(text, track))
-  closures =
-    read_file(options.closures, text => Closures.read(text, track, timetable.period(trains)))
+  closures = read_file(options.closures, text => Closures.read(text, track))
   (Railway { track, closures }, trains)
 }
 

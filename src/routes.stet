@@ -1,6 +1,7 @@
 // What a route is, and the rules that every route has to keep.
 import ./closures { Closure, Closures, RequestId }
 import ./track { Section, SectionId, StationId, Track }
+import ./windows { Window }
 
 pub data Railway { track: Track, closures: Closures }
 
@@ -22,10 +23,17 @@ pub data Trip {
 // two.
 pub data Leg { section: SectionId, from: StationId, to: StationId, enters: Moment, leaves: Moment }
 
+// The nights of the requests in force that close the leg's section while the train is on it.
+pub fn Leg.runs_into(self, closures: Closures, in_force: Set<RequestId>) -> List<Closure> {
+  claim result.is_empty() == is_open(closures, in_force, self)
+
+  closures.during(in_force, @section, Window { start: @enters, end: @leaves })
+}
+
 // No request in force closes the leg's section while the train is on it.
 pub spec fn is_open(closures: Closures, in_force: Set<RequestId>, leg: Leg) -> Bool {
-  every closure in closures.on(leg.section) {
-    if in_force.has(closure.request) {
+  every closure: Closure {
+    if closures.is_booked(leg.section, closure) and in_force.has(closure.request) {
       leg.leaves <= closure.window.start or closure.window.end <= leg.enters
     }
   }
@@ -33,12 +41,13 @@ pub spec fn is_open(closures: Closures, in_force: Set<RequestId>, leg: Leg) -> B
 
 // The request closes a section while one of these legs is on it.
 pub spec fn is_in_the_way(closures: Closures, request: RequestId, legs: [Leg]) -> Bool {
-  any leg in legs { overlaps(closures.on(leg.section), request, leg) }
-}
-
-spec fn overlaps(nights: [Closure], request: RequestId, leg: Leg) -> Bool {
-  any night in nights {
-    night.request == request and night.window.start < leg.leaves and leg.enters < night.window.end
+  any leg in legs {
+    any night: Closure {
+      closures.is_booked(leg.section, night)
+        and night.request == request
+        and night.window.start < leg.leaves
+        and leg.enters < night.window.end
+    }
   }
 }
 
@@ -96,17 +105,7 @@ pub fn obstacles(closures: Closures, in_force: Set<RequestId>, legs: [Leg]) -> S
         == (in_force.has(request) and is_in_the_way(closures, request, legs[..done]))
     }
 
-    spec earlier = found
-    for tried, closure in closures.on(leg.section) {
-      invariant every request: RequestId {
-        found.has(request)
-          == (earlier.has(request)
-            or (in_force.has(request)
-              and overlaps(closures.on(leg.section)[..tried], request, leg)))
-      }
-
-      if closure.blocks(in_force, leg.enters, leg.leaves) { found.add(closure.request) }
-    }
+    found.extend(leg.runs_into(closures, in_force).map(closure => closure.request))
   }
 
   found
@@ -120,17 +119,4 @@ pub proof fn more_closures_never_help(
 ) {
   about strands(railway, fewer, trip), strands(railway, more, trip)
   claim if more.has_all(fewer) and strands(railway, fewer, trip) { strands(railway, more, trip) }
-}
-
-// The rules above go by the nights that were kept. On a trip that those cover, it makes no
-// difference, so what's proved of routes and blocking sets holds for all that the crews asked for.
-pub proof fn kept_nights_are_enough(closures: Closures, trip: Trip, legs: [Leg]) {
-  require closures.covers(trip.departs, trip.deadline) and makes_trip(trip, legs)
-  claim every leg in legs {
-    every closure: Closure {
-      if closure.window.start < leg.leaves and leg.enters < closure.window.end {
-        closures.on(leg.section).has(closure) == closures.is_booked(leg.section, closure)
-      }
-    }
-  }
 }

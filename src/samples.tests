@@ -12,7 +12,6 @@ import ./model { Night }
 import ./routes { Leg, Railway }
 import ./timetable { Train }
 import ./track { Track }
-import ./windows { Window }
 
 pub const track_csv = """
   section,from,to,minutes,wired
@@ -57,17 +56,16 @@ pub fn closed(lines: [Str]) -> Railway {
   requested(rows)
 }
 
-// Reads rows of the closures file, for trains that run in the two years from 7.1.2027.
+// Reads rows of the closures file.
 pub fn requested(rows: Str) -> Railway {
   track = small_track()
-  period = Window { start: at("00:00"), end: at("00:00") + 730 * 24h }
-  Railway { closures: Closures.read("{closures_header}{rows}", track, period), track }
+  Railway { closures: Closures.read("{closures_header}{rows}", track), track }
 }
 
 // Reads a night of the model as the program would.
 pub fn read_night(night: Night) -> (Railway, Train) {
   track = Track.read(night.track_csv())
   trains = timetable.read(night.trains_csv(), track)
-  closures = Closures.read(night.closures_csv(), track, timetable.period(trains))
+  closures = Closures.read(night.closures_csv(), track)
   (Railway { track, closures }, trains[0])
 }

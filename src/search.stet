@@ -176,10 +176,8 @@ fn Search.offer(edit self, railway: Railway, in_force: Set<RequestId>, leg: Leg)
   }
 
   if @reaches(leg.to, leg.leaves) { return }
-  closures = railway.closures.on(leg.section)
-  if closures.first_where(closure => closure.blocks(in_force, leg.enters, leg.leaves))
-      is some(closure) {
-    @queue.push((closure.window.end, leg.from), is_earlier)
+  if leg.runs_into(railway.closures, in_force).map(night => night.window.end).max() is some(end) {
+    @queue.push((end, leg.from), is_earlier)
   } else {
     @arrivals[leg.to] = leg
     @queue.push((leg.leaves, leg.to), is_earlier)

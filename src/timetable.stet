@@ -6,7 +6,6 @@ import ./czech_time
 import ./input { Name, mistake }
 import ./routes { Leg, Traction, Trip, fits_track, makes_trip }
 import ./track { StationId, Track }
-import ./windows { Window }
 
 pub type Train {
   pub readonly name: Text,
@@ -160,17 +159,4 @@ fn read_plan(
 fn read_stop(word: Str) -> Duration {
   if word.to_int() is some(minutes) and minutes >= 1 { return minutes * 1m }
   fail mistake("\"{word}\" isn't a stop of one or more minutes, such as +5")
-}
-
-// From the first departure to the last deadline, or none if there are no trains.
-pub fn period(trains: [Train]) -> Window? {
-  claim every train in trains {
-    result is some(window)
-      and window.start <= train.trip.departs
-      and train.trip.deadline <= window.end
-  }
-
-  start = try trains.map(train => train.trip.departs).min()
-  end = try trains.map(train => train.trip.deadline).max()
-  Window { start, end }
 }

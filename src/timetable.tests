@@ -1,4 +1,4 @@
-import ./samples { at, describe, small_track, train }
+import ./samples { describe, small_track, train }
 
 fn complaint(row: Str) -> Text {
   _ = train(row) catch e { return e.message }
@@ -36,11 +36,4 @@ test "a plan that couldn't run on an open railway is refused" {
 
 test "an allowed delay has to be in range" {
   expect complaint("R 1,diesel,7.1.2027,23:00,A,ab,{each(-1, Int.max_value())}").contains("line 2")
-}
-
-test "the period covers every train and its allowed delay" {
-  trains = [train("1,diesel,7.1.2027,22:00,A,ad,0"), train("2,diesel,7.1.2027,21:00,A,ab,90")]
-  expect period(trains) == Window { start: at("21:00"), end: at("22:40") }
-  expect period(trains.reversed()) == period(trains)
-  expect period([]) is none
 }

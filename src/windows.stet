@@ -7,6 +7,9 @@ import ./input { mistake }
 // Includes its start, and not its end.
 pub data Window { start: Moment, end: Moment }
 
+// A train may leave a section just as it closes, or enter just as it opens.
+pub fn Window.overlaps(self, other: Window) -> Bool { @start < other.end and other.start < @end }
+
 // The same hours every night, such as 22:00 to 04:30.
 pub type Hours { from: TimeOfDay, until: TimeOfDay }
 
@@ -83,10 +86,8 @@ pub fn Hours.windows_in(self, period: Window, first: Date, last: Date) -> List<W
   windows = dates.map(date => @starting_on(date))
   prove every date: Date {
     window = @starting_on(date)
-    if first <= date <= last and window.start < period.end and period.start < window.end {
-      dates.has(date) and windows.has(window)
-    }
+    if first <= date <= last and window.overlaps(period) { dates.has(date) and windows.has(window) }
   }
 
-  windows.filter(window => window.start < period.end and period.start < window.end)
+  windows.filter(window => window.overlaps(period))
 }
