@@ -38,7 +38,10 @@ awk 'BEGIN {
 }' > closures.csv
 
 code=0
+started=$(date +%s)
 "$PROGRAM" track.csv trains.csv closures.csv > out || code=$?
+seconds=$(($(date +%s) - started))
+cp out by_range
 [ "$code" = 1 ]
 summary="Advisory for 10,000 trains and 950 requests: 2,500 stranded, 2,500 diverted, 5,000 as planned."
 [ "$(head -n 1 out)" = "$summary" ]
@@ -55,3 +58,11 @@ expect_quick() {
 
 expect_quick "X,diesel,7.1.7027,22:00,1.0,line1.0,30" "1 stranded, 0 diverted, 1 as planned"
 expect_quick "X,diesel,7.1.2027,22:00,1.0,link1.0,999999999" "1 stranded, 1 diverted, 0 as planned"
+
+# A row for each night gives the same list as a range of dates, in about the same time.
+awk -F, -v OFS=, 'NR == 1 { print; next } {
+  for (month = 1; month <= 12; month++) for (day = 1; day <= 28; day++)
+    print $1, $2, $3, day "." month ".2027", "", $6, $7
+}' closures.csv > nightly.csv
+timeout $((3 * seconds + 10)) "$PROGRAM" track.csv trains.csv nightly.csv > out || [ $? = 1 ]
+cmp out by_range
