@@ -12,7 +12,11 @@ pub type RequestId = index of Closures.requests
 pub data Request { name: Text, crew: Text }
 
 // One row of the file: a request closes a section for the same hours on each date in a range.
-pub data Booking { request: RequestId, section: SectionId, first: Date, last: Date, hours: Hours }
+data Booking { request: RequestId, section: SectionId, first: Date, last: Date, hours: Hours }
+
+// A section may have a row for every night, so its list holds just enough to pass over one.
+type Entry { span: Window, booking: Frozen<Booking> }
+  claim @span == @booking.hours.span(@booking.first, @booking.last)
 
 // One night of a request, on one section.
 pub data Closure { request: RequestId, window: Window }
@@ -20,17 +24,17 @@ pub data Closure { request: RequestId, window: Window }
 // The rows are kept as they're written, since one of them may ask for millions of nights.
 pub type Closures {
   pub readonly requests: List<Request> = [],
-  by_section: Map<SectionId, List<Booking>> = Map(),
+  by_section: Map<SectionId, List<Entry>> = Map(),
 }
 
-fn Closures.on(self, section: SectionId) -> [Booking] { @by_section.get(section) else [] }
+fn Closures.on(self, section: SectionId) -> [Entry] { @by_section.get(section) else [] }
 
 spec fn Booking.asks_for(self, closure: Closure) -> Bool {
   @request == closure.request and @hours.gives(closure.window, @first, @last)
 }
 
-spec fn any_asks_for(bookings: [Booking], closure: Closure) -> Bool {
-  any booking in bookings { booking.asks_for(closure) }
+spec fn any_asks_for(entries: [Entry], closure: Closure) -> Bool {
+  any entry in entries { entry.booking.asks_for(closure) }
 }
 
 // Some row asks for this night on this section.
@@ -53,7 +57,7 @@ pub fn Closures.during(
   }
 
   var nights = List<Closure>()
-  for tried, booking in @on(section) {
+  for tried, entry in @on(section) {
     invariant every closure: Closure {
       nights.has(closure)
         == (any_asks_for(@on(section)[..tried], closure)
@@ -61,7 +65,9 @@ pub fn Closures.during(
           and closure.window.overlaps(period))
     }
 
-    if in_force.has(booking.request) { nights.extend(booking.during(period)) }
+    if entry.span.overlaps(period) and in_force.has(entry.booking.request) {
+      nights.extend(entry.booking.during(period))
+    }
   }
 
   nights
@@ -81,8 +87,8 @@ pub fn Closures.all_requests(self) -> Set<RequestId> {
   }
 
   var all = Set<RequestId>()
-  for _, bookings in @by_section {
-    for booking in bookings { all.add(booking.request) }
+  for _, entries in @by_section {
+    for entry in entries { all.add(entry.booking.request) }
   }
 
   all
@@ -127,5 +133,6 @@ fn Closures.add(edit self, booking: Booking) {
         or (section == booking.section and booking.asks_for(closure)))
   }
 
-  @by_section.get_or_insert(booking.section, []).push(booking)
+  span = booking.hours.span(booking.first, booking.last)
+  @by_section.get_or_insert(booking.section, []).push(Entry { span, booking: Frozen.of(booking) })
 }

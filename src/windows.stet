@@ -72,6 +72,18 @@ pub spec fn Hours.gives(self, window: Window, first: Date, last: Date) -> Bool {
   any date: Date { first <= date <= last and @starting_on(date) == window }
 }
 
+// Holds all the windows that start on the dates from first to last.
+pub fn Hours.span(self, first: Date, last: Date) -> Window {
+  claim every window: Window {
+    if @gives(window, first, last) { result.start <= window.start and window.end <= result.end }
+  }
+
+  Window {
+    start: first.start_of_day() + @earliest_start(),
+    end: last.start_of_day() + @latest_end(),
+  }
+}
+
 // The windows that start on the dates from first to last, and overlap the period. Those far from it
 // are never worked out, so a request may run until the year 9999.
 pub fn Hours.windows_in(self, period: Window, first: Date, last: Date) -> List<Window> {
