@@ -91,6 +91,18 @@ test "two ditto marks don't hide the request between them" with scenarios {
   })
 }
 
+test "a quote in the header doesn't hide the requests below it" with scenarios {
+  notes = [`"note`, "", "", `gauge 56"`, ""]
+  rows = closures_file.lines()
+  with_example(() => {
+    write_file("closures", List.filled_by(rows.size, i => "{rows[i]},{notes[i]}\n").join(""))
+    expect run_check() == CommandResult {
+      exit_code: 2,
+      stderr: "closure-check: closures: line 1: a quote on this line hides the row below it\n",
+    }
+  })
+}
+
 test "a station is the same one, whatever can't be seen in its name" with scenarios {
   (plain, pasted) = each(
     ("Kolín", "Kolín\u{a0}"),
