@@ -16,17 +16,21 @@ table Cell | typed: Str {
   inches   | `x"`
 }
 
+fn Cell.has_stray_quote(self) -> Bool { self is :ditto | :unclosed | :inches }
+
 // The last column is an extra one.
 test "a file is refused, or else each line that was typed is a row" (lines: List<[Cell; 4]>) {
   separator = each(",", ";")
   ending = each("\n", "\r\n", "\n\n")
-  var text = ["a", "b", "c", "note"].join(separator) + ending
+  heading = each(Cell.all)
+  var text = ["a", "b", "c", heading.typed].join(separator) + ending
   for cells in lines {
     text.add(cells.map(cell => cell.typed).join(separator) + ending)
   }
 
   rows = rows_of(text) catch _ {
-    expect lines.any(cells => cells.any(cell => cell is :ditto | :unclosed | :inches))
+    expect heading.has_stray_quote()
+      or lines.any(cells => cells.any(cell => cell.has_stray_quote()))
     return
   }
 
