@@ -13,19 +13,19 @@ pub fn each_row<Row: csv.Csv + Owned>(file: Str, handle: fn(Row) fails Mistake) 
   text = as_seen(file)
   separator = csv.guess_separator(text)
   var reader = csv.named_reader(text, separator) catch e { fail mistake("{e}") }
+  columns = csv.column_names<Row>()
+  refuse_hidden_rows(reader.names, separator, columns.size, reader.line)
 
   // An empty or unrelated file must not pass for a list with nothing in it.
   reader.rename_columns(name => name.trim().lower_ascii()) catch e { fail mistake("{e}") }
-  for column in csv.column_names<Row>() {
+  for column in columns {
     if not reader.names.has(column) { fail mistake("the header has no column \"{column}\"") }
   }
 
   loop {
     has_row = reader.next() catch e { fail mistake("{e}") }
     if not has_row { return }
-    if hides_a_row(reader.row, separator) {
-      fail mistake("line {reader.line}: a quote on this line hides the row below it")
-    }
+    refuse_hidden_rows(reader.row, separator, reader.names.size, reader.line)
 
     row = reader.decode<Row>(csv.RecordOptions { trim_cells: true }) catch e { fail mistake("{e}") }
     handle(row) catch e { fail mistake("line {reader.line}: {e.message}") }
@@ -49,9 +49,11 @@ fn as_seen(text: Str) -> Text {
 
 // To CSV, all that lies between two ditto marks is one quoted cell. It differs from a note of
 // several lines in that the lines have enough cells to be rows of their own.
-fn hides_a_row(cells: [Text], separator: csv.Separator) -> Bool {
+fn refuse_hidden_rows(cells: [Text], separator: csv.Separator, row_size: Int, line_number: Int) {
   lines = cells.join("{Char(separator)}").lines()
-  lines.count(line => line.split(separator).count() >= cells.size) > 1
+  if lines.count(line => line.split(separator).count() >= row_size) > 1 {
+    fail mistake("line {line_number}: a quote on this line hides the row below it")
+  }
 }
 
 pub type Name = Text where not it.is_empty(), "can't be blank"

@@ -41,6 +41,10 @@ test "a note may have several lines, and commas in them" {
   expect rows_of("a,b,c,note\n1,2,3,\"one, two, three, four,\n\nand five\"\n4,5,6,\n").size == 2
 }
 
+test "an extra column's name may have several lines" {
+  expect rows_of("a,b,c,\"note,\nif any\"\n1,2,3,\n").size == 1
+}
+
 test "an extra column's name may have the other separator in it" {
   (separator, other) = each((",", ";"), (";", ","))
   quote = each("", "\"")
