@@ -9,6 +9,14 @@
 - **Which date does a window of 01:00 to 04:00 carry?** The date on which it starts, and not that of
   the evening before.
 - **May a train wait, or reverse?** Yes, at any station. Trains don't compete for track or platforms.
+- **Should blocking sets that overlap all be listed?** They aren't, since there can be exponentially
+  many. If V1 strands a train with either V2 or V3, only one pair is named, and "Freed by" has just V1.
+  The alternative is to list them up to some limit.
+- **May a train end where it starts?** It's refused, and has to be listed as two trains. The
+  alternative is to make its stops compulsory, or else its diversion would be to stay at home.
+- **Should the stations be listed somewhere?** Any name in the track file is one, so `Kolin` beside
+  `Kolín` cuts a line with no complaint, and a train that could be diverted over it is called stranded.
+  The alternatives are a list of stations, or refusing names that differ only in case or accents.
 
 ## Rules that must always hold
 1. A diversion never has a train on a section while that section is closed.
@@ -42,5 +50,5 @@
   serves for two stops at a station only if it's long enough for both.
 - "Planned route closed by" names all the requests in the plan's way, and no other.
 - A train's blocking sets share no request, and the requests outside them can't strand it among
-  themselves. Sets that overlap those listed aren't shown.
+  themselves.
 - Stranded trains come first and then diverted ones, each in order of departure.

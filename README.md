@@ -94,4 +94,5 @@ worded. Between those points they hold for any input, in any order.
 A minute-by-minute model (src/week.tests) draws files with up to six trains, ranges of dates and both
 clock changes. The command is run on them, and each line that it prints is checked (src/audit.tests).
 The largest test has 3,000 stations, a year of 950 nightly requests, and 10,000 trains, of which half
-are disrupted. It takes 5 to 12 seconds.
+are disrupted. It takes about 5 seconds, or 9 with a row for each night. A train that has no way
+round is tried on each night until its deadline, which takes a second or two for a `max_delay` of 999999999.
