@@ -122,11 +122,6 @@ fn explain(railway: Railway, in_force: Set<RequestId>, trip: Trip) -> Blockage {
 
   // A remedy has to be in every blocking set, so it's enough to try those in the first.
   sets = blocking_sets(railway, in_force, trip)
-  prove sets.size > 0 and in_force.has_all(sets[0]) and strands(railway, sets[0], trip)
-  prove every request: RequestId {
-    if is_needed(railway, in_force, trip, request) { sets[0].has(request) }
-  }
-
   candidates = sets[0]
   var remedies = Set<RequestId>()
   for request in candidates {

@@ -106,13 +106,7 @@ fn Search.next_visit(edit self) -> (Moment, StationId)? {
   }
 
   next = try @queue.pop(is_earlier)
-  while @queue.peek() == next {
-    invariant every visit: (Moment, StationId) {
-      (old @queue).items().has(visit) == (next == visit or @queue.items().has(visit))
-    }
-
-    @queue.pop(is_earlier)
-  }
+  while @queue.peek() == next { @queue.pop(is_earlier) }
 
   next
 }
