@@ -1,22 +1,7 @@
 # Notes
 
 ## Open questions
-- **Does "removing any one closure frees it" count the requests outside the set?** It can't always: a
-  train may be blocked twice over, and then no set would qualify. So a blocking set is judged with
-  only its own requests in force, and a separate line says which withdrawals free the train outright.
-- **Does a diversion have to make the planned stops?** The spec names only electrification and delay,
-  so it doesn't. A train is stranded only if it can't reach its last station in time.
-- **Which date does a window of 01:00 to 04:00 carry?** The date on which it starts, and not that of
-  the evening before.
-- **May a train wait, or reverse?** Yes, at any station. Trains don't compete for track or platforms.
-- **Should blocking sets that overlap all be listed?** They aren't, since there can be exponentially
-  many. If V1 strands a train with either V2 or V3, only one pair is named, and "Freed by" has just V1.
-  The alternative is to list them up to some limit.
-- **May a train end where it starts?** It's refused, and has to be listed as two trains. The
-  alternative is to make its stops compulsory, or else its diversion would be to stay at home.
-- **Should the stations be listed somewhere?** Any name in the track file is one, so `Kolin` beside
-  `Kolín` cuts a line with no complaint, and a train that could be diverted over it is called stranded.
-  The alternatives are a list of stations, or refusing names that differ only in case or accents.
+None.
 
 ## Rules that must always hold
 1. A diversion never has a train on a section while that section is closed.
@@ -27,8 +12,16 @@
 6. No train whose plan runs into a closure is left off the list.
 7. A window means what the crew wrote: a date that doesn't exist is refused, and a window that
    crosses midnight ends the next morning.
+8. With `--headway`, no diversion clashes with another diversion, or with a train that runs to plan.
+9. A crowded-out train has a route past the closures, and really has no free one at its turn.
+10. The trains under "Track taken by" hold track at that turn, and their runs alone, with all the
+    closures, leave no free route. Leave out any one of them, and there is one.
 
 ## Other rules
+- A blocking set is judged with only its own requests in force. "Freed by" is judged with all the others.
+- A diversion doesn't have to make the planned stops. A train is stranded only if the closures alone
+  keep it from reaching its last station in time.
+- A train may wait or reverse at any station, and a station holds any number of trains.
 - A train may leave a section in the minute that it closes, and enter in the minute that it opens. There's no margin.
 - Closures cover sections, and never stations. A section takes every train the same time.
 - If a clock change skips or repeats the time at either end of a window, the window covers both readings.
@@ -50,5 +43,16 @@
   serves for two stops at a station only if it's long enough for both.
 - "Planned route closed by" names all the requests in the plan's way, and no other.
 - A train's blocking sets share no request, and the requests outside them can't strand it among
-  themselves.
-- Stranded trains come first and then diverted ones, each in order of departure.
+  themselves. Sets that overlap those aren't listed.
+- Stranded trains come first, then crowded-out ones, then diverted ones, each in order of departure.
+- Trains compete for track only with `--headway N`, where N is a whole number of minutes from 1 to 60.
+  The first line then always counts the crowded-out trains, and any of them makes the exit code 1.
+- Two trains clash on a section if they're on it at once in opposite directions, or enter it in the
+  same direction less than N minutes apart. One may enter in the minute that an oncoming one leaves.
+- A plan that meets no closure holds its track ahead of every diversion. Clashes between two such
+  plans aren't reported.
+- The other trains take turns in order of departure, and of the file on a tie. Each one's diversion is
+  chosen by the rules above among the free routes, holds its track, and isn't moved for a later train.
+- A train holds nothing of a plan that it doesn't keep, and no track at all if it gets no route.
+- "Track taken by" shows each train's planned departure, in order of that and then of the file. Two
+  rows are two trains, even if they share a name. If several sets of trains qualify, any one is named.
