@@ -1,0 +1,96 @@
+// The track that trains hold, and what it takes for another train to keep clear of them.
+import ./routes { Leg }
+import ./track { SectionId }
+
+// A train's position in its file, since two trains may share a name.
+pub type TrainId = Int
+
+// One train may enter a section just as an oncoming one leaves it.
+pub fn clash(a: Leg, b: Leg, headway: Duration) -> Bool {
+  if a.section != b.section { return false }
+  if a.from != b.from { return a.enters < b.leaves and b.enters < a.leaves }
+  a.enters - b.enters < headway and b.enters - a.enters < headway
+}
+
+pub data Hold { train: TrainId, leg: Leg }
+
+// The holds on one section. A busy one has tens of thousands in a year, so they're searched by
+// time.
+type Schedule { holds: List<Hold> = [], longest: Duration = 0s }
+  claim every i, hold in @holds {
+    every j in 0..i { @holds[j].leg.enters <= hold.leg.enters }
+  }
+
+  claim every hold in @holds { hold.leg.leaves - hold.leg.enters <= @longest }
+
+fn Schedule.add(edit self, hold: Hold) {
+  claim every other: Hold {
+    @holds.has(other) == (other == hold or (old @holds).has(other))
+  }
+
+  @longest = max(@longest, hold.leg.leaves - hold.leg.enters)
+  @holds.insert(@holds.partition_point(other => other.leg.enters <= hold.leg.enters), hold)
+}
+
+fn Schedule.in_the_way(self, leg: Leg, headway: Duration) -> List<Hold> {
+  claim every hold: Hold {
+    result.has(hold) == (@holds.has(hold) and clash(leg, hold.leg, headway))
+  }
+
+  reach = max(max(@longest, leg.leaves - leg.enters), headway)
+  first = @holds.partition_point(hold => leg.enters - hold.leg.enters >= reach)
+  var found = List<Hold>()
+  for hold in @holds[first..] {
+    if hold.leg.enters - leg.enters >= reach { break }
+    if clash(leg, hold.leg, headway) { found.push(hold) }
+  }
+
+  found
+}
+
+pub type Traffic {
+  pub readonly headway: Duration,
+  pub readonly runs: Map<TrainId, List<Leg>> = Map(),
+  by_section: Map<SectionId, Schedule> = Map(),
+}
+  // The schedules have every leg of every run, and nothing else.
+  claim every hold: Hold, section: SectionId {
+    (@by_section.get(section) is some(schedule) and schedule.holds.has(hold))
+      == (hold.leg.section == section and @runs.get(hold.train) is some(run) and run.has(hold.leg))
+  }
+
+// No train holds any track yet.
+pub fn Traffic.new(headway: Duration) -> Traffic { Traffic { headway } }
+
+pub fn Traffic.hold(edit self, train: TrainId, run: [Leg]) {
+  proved require not @runs.has(train)
+  claim @headway == old @headway and @runs.get(train) == run
+  claim every other: TrainId { other == train or @runs.get(other) == (old @runs).get(other) }
+
+  for leg in run {
+    @by_section.get_or_insert(leg.section, Schedule {}).add(Hold { train, leg })
+  }
+
+  @runs[train] = run
+}
+
+// The holds that a train would clash with if it ran this leg.
+pub fn Traffic.in_the_way(self, leg: Leg) -> List<Hold> {
+  claim every hold: Hold {
+    result.has(hold)
+      == (@runs.get(hold.train) is some(run)
+        and run.has(hold.leg)
+        and clash(leg, hold.leg, @headway))
+  }
+
+  claim result.is_empty() == @is_free(leg)
+
+  schedule = @by_section.get(leg.section) else return []
+  schedule.in_the_way(leg, @headway)
+}
+
+pub spec fn Traffic.is_free(self, leg: Leg) -> Bool {
+  every _, run in @runs {
+    every held in run { not clash(leg, held, @headway) }
+  }
+}
