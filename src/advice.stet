@@ -7,6 +7,7 @@ import ./routes {
 }
 import ./stops { lists_missed_stops }
 import ./timetable { Train }
+import ./traffic { no_traffic }
 
 pub type Verdict =
   | as_planned
@@ -111,7 +112,7 @@ fn judge(railway: Railway, in_force: Set<RequestId>, train: Train) -> Verdict {
 
   causes = obstacles(railway.closures, in_force, train.plan)
   if causes.is_empty() { return :as_planned }
-  diversion = diversions.find(railway, in_force, train)
+  diversion = diversions.find(railway, in_force, no_traffic, train)
     else return :stranded(explain(railway, in_force, train.trip))
   :diverted(diversion, causes)
 }

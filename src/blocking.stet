@@ -2,6 +2,7 @@
 import ./closures { RequestId }
 import ./routes { Leg, Railway, Trip, is_route, obstacles, strands }
 import ./search { fastest_route }
+import ./traffic { no_traffic }
 
 // These requests strand the train, and they don't if any of them is left out.
 pub spec fn is_blocking_set(railway: Railway, set: Set<RequestId>, trip: Trip) -> Bool {
@@ -90,7 +91,7 @@ fn find_suspects(railway: Railway, candidates: Set<RequestId>, trip: Trip) -> Se
   }
 
   var suspects = Set<RequestId>()
-  while fastest_route(railway, suspects, trip) is some(legs) {
+  while fastest_route(railway, suspects, no_traffic, trip) is some(legs) {
     in_the_way = obstacles(railway.closures, candidates, legs)
     if in_the_way.is_empty() { return none }
 
@@ -124,7 +125,7 @@ pub fn runs_without(
 ) -> Bool {
   claim result == is_needed(railway, in_force, trip, request)
 
-  fastest_route(railway, without(in_force, request), trip) is not none
+  fastest_route(railway, without(in_force, request), no_traffic, trip) is not none
 }
 
 fn without(take set: Set<RequestId>, request: RequestId) -> Set<RequestId> {

@@ -1,39 +1,48 @@
 // Chooses a diversion that stays close to the plan. The fastest route alone would run through every
 // stop, and could swap tracks on a double line for no reason.
 import ./closures { RequestId }
-import ./routes { Leg, Railway, Trip, fits_track, is_open, is_route, never_leaves, strands }
+import ./routes { Leg, Railway, Trip, fits_track, is_open, never_leaves }
 import ./search { fastest_route }
 import ./stops { lists_missed_stops }
 import ./timetable { Stop, Train }
 import ./track { StationId }
+import ./traffic { Traffic, is_free_route, shuts_out }
 
 pub data Diversion { legs: List<Leg>, missed_stops: List<StationId> }
 
-pub fn find(railway: Railway, in_force: Set<RequestId>, train: Train) -> Diversion? {
-  claim if result is some(diversion) { is_route(railway, in_force, train.trip, diversion.legs) }
+pub fn find(
+  railway: Railway,
+  in_force: Set<RequestId>,
+  traffic: Traffic,
+  train: Train,
+) -> Diversion? {
+  claim if result is some(diversion) {
+    is_free_route(railway, in_force, traffic, train.trip, diversion.legs)
+  }
+
   claim if result is some(diversion) { never_leaves(diversion.legs, train.trip.destination) }
   claim if result is some(diversion) {
     lists_missed_stops(train, diversion.legs, diversion.missed_stops)
   }
 
-  claim (result is none) == strands(railway, in_force, train.trip)
+  claim (result is none) == shuts_out(railway, in_force, traffic, train.trip)
 
   // The train gets to its latest stop by `done`, and can finish the rest of its trip by `onward`.
   var done = List<Leg>(), rest = train.trip
-  var onward = try fastest_route(railway, in_force, rest)
+  var onward = try fastest_route(railway, in_force, traffic, rest)
   for planned in 1..train.plan.size {
-    invariant leads_to(railway, in_force, train.trip, done, rest)
-    invariant is_route(railway, in_force, rest, onward)
+    invariant leads_to(railway, in_force, traffic, train.trip, done, rest)
+    invariant is_free_route(railway, in_force, traffic, rest, onward)
     invariant never_leaves(done, rest.destination) and never_leaves(onward, rest.destination)
 
     stop = train.stop_before(planned) else continue
-    call = call_at(railway, in_force, rest, stop) else continue
+    call = call_at(railway, in_force, traffic, rest, stop) else continue
     done.extend(call.approach)
     rest = call.rest
     onward = call.onward
   }
 
-  legs = prefer_plan(railway, in_force, train, done + onward)
+  legs = prefer_plan(railway, in_force, traffic, train, done + onward)
   Diversion { legs, missed_stops: stops.missed(train, legs) }
 }
 
@@ -41,38 +50,57 @@ pub fn find(railway: Railway, in_force: Set<RequestId>, train: Train) -> Diversi
 data Call { approach: List<Leg>, rest: Trip, onward: List<Leg> }
 
 // Returns none if the train can't make the stop and still finish its trip.
-fn call_at(railway: Railway, in_force: Set<RequestId>, trip: Trip, stop: Stop) -> Call? {
+fn call_at(
+  railway: Railway,
+  in_force: Set<RequestId>,
+  traffic: Traffic,
+  trip: Trip,
+  stop: Stop,
+) -> Call? {
   proved require trip.avoids is none
   claim if result is some(call) {
     never_leaves(call.approach, trip.destination) and never_leaves(call.onward, trip.destination)
   }
 
   claim if result is some(call) {
-    leads_to(railway, in_force, trip, call.approach, call.rest)
-      and is_route(railway, in_force, call.rest, call.onward)
+    leads_to(railway, in_force, traffic, trip, call.approach, call.rest)
+      and is_free_route(railway, in_force, traffic, call.rest, call.onward)
   }
 
   // A train that has reached its destination doesn't turn back for a stop.
   to_stop = Trip { ..trip, destination: stop.station, avoids: trip.destination }
-  approach = try fastest_route(railway, in_force, to_stop)
+  approach = try fastest_route(railway, in_force, traffic, to_stop)
   arrives = approach.map(leg => leg.leaves).max() else trip.departs
   rest = Trip { ..trip, origin: stop.station, departs: max(arrives + stop.length, stop.departs) }
-  Call { approach, rest, onward: try fastest_route(railway, in_force, rest) }
+  Call { approach, rest, onward: try fastest_route(railway, in_force, traffic, rest) }
 }
 
-fn prefer_plan(railway: Railway, in_force: Set<RequestId>, train: Train, legs: [Leg]) -> List<Leg> {
-  proved require is_route(railway, in_force, train.trip, legs)
-  claim is_route(railway, in_force, train.trip, result)
+fn prefer_plan(
+  railway: Railway,
+  in_force: Set<RequestId>,
+  traffic: Traffic,
+  train: Train,
+  legs: [Leg],
+) -> List<Leg> {
+  proved require is_free_route(railway, in_force, traffic, train.trip, legs)
+  claim is_free_route(railway, in_force, traffic, train.trip, result)
 
-  legs.map(leg => on_planned_section(railway, in_force, train, leg))
+  legs.map(leg => on_planned_section(railway, in_force, traffic, train, leg))
 }
 
 // Moves a leg to a section of the plan, if one would serve at the very same times.
-fn on_planned_section(railway: Railway, in_force: Set<RequestId>, train: Train, leg: Leg) -> Leg {
+fn on_planned_section(
+  railway: Railway,
+  in_force: Set<RequestId>,
+  traffic: Traffic,
+  train: Train,
+  leg: Leg,
+) -> Leg {
   claim result == Leg { ..leg, section: result.section }
   claim result == leg
     or (fits_track(railway.track, train.trip.traction, result)
-      and is_open(railway.closures, in_force, result))
+      and is_open(railway.closures, in_force, result)
+      and traffic.is_free(result))
 
   for planned in train.plan {
     section = railway.track.sections[planned.section]
@@ -81,6 +109,7 @@ fn on_planned_section(railway: Railway, in_force: Set<RequestId>, train: Train, 
       and leg.enters + section.running_time == leg.leaves
       and train.trip.traction.can_use(section)
       and moved.runs_into(railway.closures, in_force).is_empty()
+      and traffic.in_the_way(moved).is_empty()
     if serves { return moved }
   }
 
@@ -96,11 +125,12 @@ spec fn up_to(trip: Trip, rest: Trip) -> Trip {
 spec fn leads_to(
   railway: Railway,
   in_force: Set<RequestId>,
+  traffic: Traffic,
   trip: Trip,
   legs: [Leg],
   rest: Trip,
 ) -> Bool {
   rest == Trip { ..trip, origin: rest.origin, departs: rest.departs }
     and trip.departs <= rest.departs <= trip.deadline
-    and is_route(railway, in_force, up_to(trip, rest), legs)
+    and is_free_route(railway, in_force, traffic, up_to(trip, rest), legs)
 }

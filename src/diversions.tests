@@ -16,13 +16,20 @@ const double_line = """
   ac,A,C,25,yes
   """
 
-// The train leaves A at 22:00, and the sections are closed from 21:00.
-fn diversion(route: Str, max_delay: Int, closed: Str, until: Str) -> Text {
+// The train leaves A at 22:00, and the sections are closed from 21:00. Another train, such as
+// "22:05,B,ab1", may hold track.
+fn diversion(route: Str, max_delay: Int, closed: Str, until: Str, other: Str = "") -> Text {
   track = Track.read(double_line)
   trains = timetable.read("{trains_header}T,electric,7.1.2027,22:00,A,{route},{max_delay}", track)
   rows = closed.words().map(section => "V,crew,{section},7.1.2027,,21:00,{until}\n").join("")
   closures = Closures.read("{closures_header}{rows}", track)
-  found = find(Railway { track, closures }, closures.all_requests(), trains[0]) else return "none"
+  var traffic = Traffic(3m)
+  if not other.is_empty() {
+    traffic.hold(1, timetable.read("{trains_header}U,diesel,7.1.2027,{other},0", track)[0].plan)
+  }
+
+  found = find(Railway { track, closures }, closures.all_requests(), traffic, trains[0])
+    else return "none"
   legs = found.legs.map(leg => "{track.sections[leg.section].name} {show_time(leg.enters)}")
   (legs + found.missed_stops.map(station => "misses {track.stations[station].name}")).join(", ")
 }
@@ -54,4 +61,14 @@ test "one wait serves for two stops at its station only if it's long enough for 
   route = "ab1 +2 bc1 bc2 +2 ab2 ac"
   expect diversion(route, 1, "ab1 ab2 ac", "22:46") == "ab1 22:46, bc1 23:00"
   expect diversion(route, 0, "ab1 ab2 ac", "22:46") == "ab1 22:46, bc1 22:58, misses B"
+}
+
+test "a train leaves its planned track where another train holds that" {
+  expect diversion("ab2 bc2", 0, "bc2", "04:00") == "ab2 22:00, bc1 22:10"
+  expect diversion("ab2 bc2", 0, "bc2", "04:00", "22:05,B,ab2") == "ab1 22:00, bc1 22:10"
+}
+
+test "a train waits for another to keep a stop, and drops it if that takes too long" {
+  expect diversion("ab1 +2 bc1", 8, "bc1", "04:00", "22:10,C,bc2") == "ab1 22:00, bc2 22:20"
+  expect diversion("ab1 +2 bc1", 7, "bc1", "04:00", "22:10,C,bc2") == "ac 22:00, misses B"
 }

@@ -12,6 +12,7 @@ import ./model { Night }
 import ./routes { Leg, Railway }
 import ./timetable { Train }
 import ./track { Track }
+import ./traffic { Traffic }
 
 pub const track_csv = """
   section,from,to,minutes,wired
@@ -54,6 +55,13 @@ pub fn closed(lines: [Str]) -> Railway {
   }
 
   requested(rows)
+}
+
+// Gives a train the track for each line such as "22:00,A,ab bc", with a headway of three minutes.
+pub fn holding(lines: [Str]) -> Traffic {
+  var traffic = Traffic(3m)
+  for id, line in lines { traffic.hold(id, train("T,diesel,7.1.2027,{line},0").plan) }
+  traffic
 }
 
 // Reads rows of the closures file.

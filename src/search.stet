@@ -1,29 +1,36 @@
 // Finds the route that arrives first, by Dijkstra's algorithm. A train may wait at any station, so
 // reaching one earlier never hurts, and one time for each station is enough. A station is visited
-// again when a closure beside it ends, so no night after the train's arrival is ever waited out.
+// again when a closure beside it ends or another train clears the track, so no night after the
+// train's arrival is ever waited out.
 import ./closures { RequestId }
-import ./routes { Leg, Railway, Trip, fits_track, is_open, is_route, never_leaves, strands }
+import ./routes { Leg, Railway, Trip, fits_track, is_open, never_leaves }
 import ./track { SectionId, StationId, Track }
+import ./traffic { Traffic, is_free_route, shuts_out }
 
-pub fn fastest_route(railway: Railway, in_force: Set<RequestId>, trip: Trip) -> List<Leg>? {
-  claim if result is some(legs) { is_route(railway, in_force, trip, legs) }
+pub fn fastest_route(
+  railway: Railway,
+  in_force: Set<RequestId>,
+  traffic: Traffic,
+  trip: Trip,
+) -> List<Leg>? {
+  claim if result is some(legs) { is_free_route(railway, in_force, traffic, trip, legs) }
   claim if result is some(legs) { never_leaves(legs, trip.destination) }
-  claim (result is none) == strands(railway, in_force, trip)
+  claim (result is none) == shuts_out(railway, in_force, traffic, trip)
 
   if trip.departs > trip.deadline { return none }
   var search = Search { trip }
   search.queue.push((trip.departs, trip.origin), is_earlier)
   while search.next_visit() is some((time, station)) {
     // The first makes any route that's found safe, and the second makes "no route" true.
-    invariant search.trip == trip and search.is_sound(railway, in_force)
-    invariant search.misses_nothing(railway, in_force)
+    invariant search.trip == trip and search.is_sound(railway, in_force, traffic)
+    invariant search.misses_nothing(railway, in_force, traffic)
 
-    if station == trip.destination { return search.trace_back(railway, in_force) }
-    search.explore(railway, in_force, station, time)
+    if station == trip.destination { return search.trace_back(railway, in_force, traffic) }
+    search.explore(railway, in_force, traffic, station, time)
   }
 
-  prove every legs: List<Leg> { not is_route(railway, in_force, trip, legs) } by {
-    no_route_is_left(railway, in_force, search, legs)
+  prove every legs: List<Leg> { not is_free_route(railway, in_force, traffic, trip, legs) } by {
+    no_route_is_left(railway, in_force, traffic, search, legs)
   }
 
   none
@@ -51,20 +58,32 @@ spec fn Search.is_queued(self, station: StationId, latest: Moment) -> Bool {
   any visit in @queue.items() { visit.1 == station and visit.0 <= latest }
 }
 
-spec fn is_usable(railway: Railway, in_force: Set<RequestId>, trip: Trip, leg: Leg) -> Bool {
+spec fn is_usable(
+  railway: Railway,
+  in_force: Set<RequestId>,
+  traffic: Traffic,
+  trip: Trip,
+  leg: Leg,
+) -> Bool {
   fits_track(railway.track, trip.traction, leg)
     and is_open(railway.closures, in_force, leg)
+    and traffic.is_free(leg)
     and leg.leaves <= trip.deadline
     and leg.from != trip.avoids
 }
 
 // Each arrival is by a usable leg, from a station that's reached in time for it. So is each visit.
-spec fn Search.is_sound(self, railway: Railway, in_force: Set<RequestId>) -> Bool {
+spec fn Search.is_sound(
+  self,
+  railway: Railway,
+  in_force: Set<RequestId>,
+  traffic: Traffic,
+) -> Bool {
   (every visit in @queue.items() { @reaches(visit.1, visit.0) }) and every station: StationId {
     if @arrivals.get(station) is some(leg) {
       leg.to == station
         and leg.from != @trip.destination
-        and is_usable(railway, in_force, @trip, leg)
+        and is_usable(railway, in_force, traffic, @trip, leg)
         and @reaches(leg.from, leg.enters)
         and @trip.departs <= leg.leaves
     }
@@ -77,10 +96,15 @@ spec fn Search.accounts_for(self, leg: Leg) -> Bool {
 }
 
 // Neither the destination, nor any leg that the train could be in time for, has been passed over.
-spec fn Search.misses_nothing(self, railway: Railway, in_force: Set<RequestId>) -> Bool {
+spec fn Search.misses_nothing(
+  self,
+  railway: Railway,
+  in_force: Set<RequestId>,
+  traffic: Traffic,
+) -> Bool {
   (if @time_at(@trip.destination) is some(time) { @is_queued(@trip.destination, time) })
     and every leg: Leg {
-      if is_usable(railway, in_force, @trip, leg) and @reaches(leg.from, leg.enters) {
+      if is_usable(railway, in_force, traffic, @trip, leg) and @reaches(leg.from, leg.enters) {
         @accounts_for(leg)
       }
     }
@@ -115,29 +139,34 @@ fn Search.explore(
   edit self,
   railway: Railway,
   in_force: Set<RequestId>,
+  traffic: Traffic,
   station: StationId,
   time: Moment,
 ) {
-  proved require @is_sound(railway, in_force) and @reaches(station, time)
+  proved require @is_sound(railway, in_force, traffic) and @reaches(station, time)
   proved require station != @trip.destination
-  claim @is_sound(railway, in_force) and @improves_on(old self)
+  claim @is_sound(railway, in_force, traffic) and @improves_on(old self)
   claim every leg: Leg {
-    if is_usable(railway, in_force, @trip, leg) and leg.from == station and time <= leg.enters {
+    if is_usable(railway, in_force, traffic, @trip, leg)
+        and leg.from == station
+        and time <= leg.enters {
       @accounts_for(leg)
     }
   }
 
   sections = railway.track.stations[station].sections
   for tried, id in sections {
-    invariant @is_sound(railway, in_force) and @improves_on(old self)
+    invariant @is_sound(railway, in_force, traffic) and @improves_on(old self)
     invariant every leg: Leg {
-      if is_usable(railway, in_force, @trip, leg) and leg.from == station and time <= leg.enters {
+      if is_usable(railway, in_force, traffic, @trip, leg)
+          and leg.from == station
+          and time <= leg.enters {
         @accounts_for(leg) or sections[tried..].has(leg.section)
       }
     }
 
     leg = leg_over(railway.track, @trip, id, station, time) else continue
-    @offer(railway, in_force, leg)
+    @offer(railway, in_force, traffic, leg)
   }
 }
 
@@ -152,19 +181,20 @@ fn leg_over(track: Track, trip: Trip, id: SectionId, from: StationId, enters: Mo
   Leg { section: id, from, to: try section.far_end(from), enters, leaves }
 }
 
-// Takes the leg if it's the soonest so far, or waits if its section is closed.
-fn Search.offer(edit self, railway: Railway, in_force: Set<RequestId>, leg: Leg) {
-  proved require @is_sound(railway, in_force) and @reaches(leg.from, leg.enters)
+// Takes the leg if it's the soonest so far, or waits if its section is closed or taken.
+fn Search.offer(edit self, railway: Railway, in_force: Set<RequestId>, traffic: Traffic, leg: Leg) {
+  proved require @is_sound(railway, in_force, traffic) and @reaches(leg.from, leg.enters)
   proved require fits_track(railway.track, @trip.traction, leg) and leg.leaves <= @trip.deadline
   proved require leg.from != @trip.avoids and leg.from != @trip.destination
-  claim @is_sound(railway, in_force) and @improves_on(old self)
+  claim @is_sound(railway, in_force, traffic) and @improves_on(old self)
 
-  // Waiting for a closure to end skips no gap, since any start before then would run into it too.
+  // Waiting for a closure or a train skips no gap, since any earlier start would run into it too.
   claim every later: Leg {
     if later == Leg { ..leg, enters: later.enters, leaves: later.leaves }
         and leg.enters <= later.enters
         and leg.leaves <= later.leaves
-        and is_open(railway.closures, in_force, later) {
+        and is_open(railway.closures, in_force, later)
+        and traffic.is_free(later) {
       @accounts_for(later)
     }
   }
@@ -172,21 +202,37 @@ fn Search.offer(edit self, railway: Railway, in_force: Set<RequestId>, leg: Leg)
   if @reaches(leg.to, leg.leaves) { return }
   if leg.runs_into(railway.closures, in_force).map(night => night.window.end).max() is some(end) {
     @queue.push((end, leg.from), is_earlier)
+  } else if traffic.in_the_way(leg).map(hold => hold.clears_for(leg, traffic.headway)).max()
+      is some(clear) {
+    @queue.push((clear, leg.from), is_earlier)
   } else {
     @arrivals[leg.to] = leg
     @queue.push((leg.leaves, leg.to), is_earlier)
   }
 }
 
-fn Search.trace_back(self, railway: Railway, in_force: Set<RequestId>) -> List<Leg> {
-  proved require @is_sound(railway, in_force) and @reaches(@trip.destination, @trip.deadline)
-  claim is_route(railway, in_force, @trip, result) and never_leaves(result, @trip.destination)
+fn Search.trace_back(
+  self,
+  railway: Railway,
+  in_force: Set<RequestId>,
+  traffic: Traffic,
+) -> List<Leg> {
+  proved require @is_sound(railway, in_force, traffic)
+    and @reaches(@trip.destination, @trip.deadline)
+  claim is_free_route(railway, in_force, traffic, @trip, result)
+    and never_leaves(result, @trip.destination)
 
   var legs = List<Leg>(), station = @trip.destination
   spec var latest = @trip.deadline
   while station != @trip.origin {
     invariant @reaches(station, latest) and never_leaves(legs, @trip.destination)
-    invariant is_route(railway, in_force, Trip { ..@trip, origin: station, departs: latest }, legs)
+    invariant is_free_route(
+      railway,
+      in_force,
+      traffic,
+      Trip { ..@trip, origin: station, departs: latest },
+      legs,
+    )
 
     leg = @arrivals[station]
     legs.insert(0, leg)
@@ -199,12 +245,18 @@ fn Search.trace_back(self, railway: Railway, in_force: Set<RequestId>) -> List<L
 
 // Once nothing is queued, the search has kept up with any route, so it would have met the
 // destination.
-proof fn no_route_is_left(railway: Railway, in_force: Set<RequestId>, search: Search, legs: [Leg]) {
-  require search.misses_nothing(railway, in_force)
+proof fn no_route_is_left(
+  railway: Railway,
+  in_force: Set<RequestId>,
+  traffic: Traffic,
+  search: Search,
+  legs: [Leg],
+) {
+  require search.misses_nothing(railway, in_force, traffic)
   require search.queue.is_empty()
-  claim not is_route(railway, in_force, search.trip, legs)
+  claim not is_free_route(railway, in_force, traffic, search.trip, legs)
 
-  if is_route(railway, in_force, search.trip, legs) {
+  if is_free_route(railway, in_force, traffic, search.trip, legs) {
     prove every i in 0..legs.size { search.reaches(legs[i].to, legs[i].leaves) }
   }
 }

@@ -1,5 +1,6 @@
 // The track that trains hold, and what it takes for another train to keep clear of them.
-import ./routes { Leg }
+import ./closures { RequestId }
+import ./routes { Leg, Railway, Trip, is_route }
 import ./track { SectionId }
 
 // A train's position in its file, since two trains may share a name.
@@ -13,6 +14,11 @@ pub fn clash(a: Leg, b: Leg, headway: Duration) -> Bool {
 }
 
 pub data Hold { train: TrainId, leg: Leg }
+
+// When a leg that clashes with this hold could start instead.
+pub fn Hold.clears_for(self, leg: Leg, headway: Duration) -> Moment {
+  if leg.from == @leg.from { @leg.enters + headway } else { @leg.leaves }
+}
 
 // The holds on one section. A busy one has tens of thousands in a year, so they're searched by
 // time.
@@ -62,6 +68,9 @@ pub type Traffic {
 // No train holds any track yet.
 pub fn Traffic.new(headway: Duration) -> Traffic { Traffic { headway } }
 
+// The track as it is for a train that has only the closures to avoid.
+pub const no_traffic = Traffic(0s)
+
 pub fn Traffic.hold(edit self, train: TrainId, run: [Leg]) {
   proved require not @runs.has(train)
   claim @headway == old @headway and @runs.get(train) == run
@@ -93,4 +102,24 @@ pub spec fn Traffic.is_free(self, leg: Leg) -> Bool {
   every _, run in @runs {
     every held in run { not clash(leg, held, @headway) }
   }
+}
+
+pub spec fn is_free_route(
+  railway: Railway,
+  in_force: Set<RequestId>,
+  traffic: Traffic,
+  trip: Trip,
+  legs: [Leg],
+) -> Bool {
+  is_route(railway, in_force, trip, legs) and every leg in legs { traffic.is_free(leg) }
+}
+
+// Between them, these requests and these trains leave no route at all.
+pub spec fn shuts_out(
+  railway: Railway,
+  in_force: Set<RequestId>,
+  traffic: Traffic,
+  trip: Trip,
+) -> Bool {
+  every legs: List<Leg> { not is_free_route(railway, in_force, traffic, trip, legs) }
 }
