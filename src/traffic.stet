@@ -13,6 +13,12 @@ pub fn clash(a: Leg, b: Leg, headway: Duration) -> Bool {
   a.enters - b.enters < headway and b.enters - a.enters < headway
 }
 
+pub spec fn runs_clash(a: [Leg], b: [Leg], headway: Duration) -> Bool {
+  any leg in a {
+    any other in b { clash(leg, other, headway) }
+  }
+}
+
 pub data Hold { train: TrainId, leg: Leg }
 
 // When a leg that clashes with this hold could start instead.
@@ -83,6 +89,18 @@ pub fn Traffic.hold(edit self, train: TrainId, run: [Leg]) {
   @runs[train] = run
 }
 
+// The track that these trains hold, without the others.
+pub fn Traffic.only(self, trains: Set<TrainId>) -> Traffic {
+  claim result.headway == @headway
+  claim every train: TrainId {
+    result.runs.get(train) == if trains.has(train) { @runs.get(train) } else { none }
+  }
+
+  var part = Traffic(@headway)
+  for train in trains { part.hold(train, @runs[train]) }
+  part
+}
+
 // The holds that a train would clash with if it ran this leg.
 pub fn Traffic.in_the_way(self, leg: Leg) -> List<Hold> {
   claim every hold: Hold {
@@ -102,6 +120,11 @@ pub spec fn Traffic.is_free(self, leg: Leg) -> Bool {
   every _, run in @runs {
     every held in run { not clash(leg, held, @headway) }
   }
+}
+
+// One of these legs clashes with the run that this train holds.
+pub spec fn Traffic.blocks(self, train: TrainId, legs: [Leg]) -> Bool {
+  @runs.get(train) is some(run) and runs_clash(legs, run, @headway)
 }
 
 pub spec fn is_free_route(

@@ -1,0 +1,78 @@
+// Finds the trains that are to blame for crowding another one out.
+import ./closures { RequestId }
+import ./routes { Leg, Railway, Trip, is_route }
+import ./search { fastest_route }
+import ./traffic { Traffic, TrainId, shuts_out }
+
+// Every route that the closures leave clashes with one of these trains.
+pub spec fn take_track(
+  railway: Railway,
+  in_force: Set<RequestId>,
+  traffic: Traffic,
+  trip: Trip,
+  trains: Set<TrainId>,
+) -> Bool {
+  every legs: List<Leg> {
+    if is_route(railway, in_force, trip, legs) {
+      any train in trains { traffic.blocks(train, legs) }
+    }
+  }
+}
+
+// The closures leave a route that clashes with none of these trains, apart from this one.
+pub spec fn is_needed(
+  railway: Railway,
+  in_force: Set<RequestId>,
+  traffic: Traffic,
+  trip: Trip,
+  trains: Set<TrainId>,
+  train: TrainId,
+) -> Bool {
+  any legs: List<Leg> {
+    is_route(railway, in_force, trip, legs)
+      and every other in trains { other == train or not traffic.blocks(other, legs) }
+  }
+}
+
+// Returns trains whose runs leave no free route, and wouldn't with any one of them left out.
+pub fn culprits(
+  railway: Railway,
+  in_force: Set<RequestId>,
+  traffic: Traffic,
+  trip: Trip,
+) -> Set<TrainId> {
+  proved require shuts_out(railway, in_force, traffic, trip)
+  claim take_track(railway, in_force, traffic, trip, result)
+  claim every train in result {
+    traffic.runs.has(train) and is_needed(railway, in_force, traffic, trip, result, train)
+  }
+
+  // Only the trains in the way of the best route so far are added, so one elsewhere costs no
+  // search.
+  var suspects = Set<TrainId>()
+  while route_past(railway, in_force, traffic, trip, suspects) is some(legs) {
+    suspects.extend(legs.flat_map(leg => traffic.in_the_way(leg)).map(hold => hold.train))
+  }
+
+  var trains = suspects
+  for train in suspects {
+    var others = trains
+    _ = others.swap_remove(train)
+    if route_past(railway, in_force, traffic, trip, others) is none { trains = others }
+  }
+
+  trains
+}
+
+// A route that keeps clear of the closures and of these trains, as if no other held any track.
+fn route_past(
+  railway: Railway,
+  in_force: Set<RequestId>,
+  traffic: Traffic,
+  trip: Trip,
+  trains: Set<TrainId>,
+) -> List<Leg>? {
+  claim (result is none) == take_track(railway, in_force, traffic, trip, trains)
+
+  fastest_route(railway, in_force, traffic.only(trains), trip)
+}
