@@ -1,17 +1,19 @@
 // Decides what becomes of each train if every request goes ahead.
 import ./blocking { blocking_sets, is_blocking_set, is_needed, runs_without }
 import ./closures { Closure, RequestId }
+import ./crowding
 import ./diversions { Diversion }
 import ./routes {
   Leg, Railway, Trip, is_in_the_way, is_open, is_route, never_leaves, obstacles, strands,
 }
 import ./stops { lists_missed_stops }
 import ./timetable { Train }
-import ./traffic { no_traffic }
+import ./traffic { Traffic, TrainId }
 
 pub type Verdict =
   | as_planned
   | diverted(Diversion, causes: Set<RequestId>)  // with the requests that are in the plan's way
+  | crowded_out(taken_by: Set<TrainId>, causes: Set<RequestId>)
   | stranded(Blockage)
 
 pub data Blockage {
@@ -19,8 +21,9 @@ pub data Blockage {
   remedies: Set<RequestId>,  // the train runs if any one of these is withdrawn, and nothing else is
 }
 
-// Returns a verdict for each train, in the same order.
-pub fn advise(railway: Railway, trains: [Train]) -> List<Verdict> {
+// Returns a verdict for each train, in the same order. Trains compete for track only if there's a
+// headway.
+pub fn advise(railway: Railway, trains: [Train], headway: Duration? = none) -> List<Verdict> {
   proved require every train in trains { train.fits(railway.track) }
 
   claim result.size == trains.size
@@ -28,9 +31,9 @@ pub fn advise(railway: Railway, trains: [Train]) -> List<Verdict> {
     is_right(railway, railway.closures.all_requests(), trains[i], verdict)
   }
 
-  // A diversion is put down to all the requests in the plan's way, and to no other.
+  // A lost plan is put down to all the requests in the plan's way, and to no other.
   claim every i, verdict in result {
-    if verdict is :diverted(_, causes) {
+    if verdict is :diverted(_, causes) | :crowded_out(_, causes) {
       every request: RequestId {
         causes.has(request) == is_in_the_way(railway.closures, request, trains[i].plan)
       }
@@ -42,14 +45,32 @@ pub fn advise(railway: Railway, trains: [Train]) -> List<Verdict> {
   }
 
   in_force = railway.closures.all_requests()
-  trains.map(train => judge(railway, in_force, train))
+  causes = trains.map(train => obstacles(railway.closures, in_force, train.plan))
+  order = timetable.by_departure(trains)
+
+  // A plan that's kept holds its track ahead of every diversion, even one that departs earlier.
+  var traffic = Traffic(headway else 0s)
+  for id in order {
+    if headway is not none and causes[id].is_empty() { traffic.hold(id, trains[id].plan) }
+  }
+
+  var verdicts = List.filled(trains.size, Verdict.as_planned)
+  for id in order {
+    if causes[id].is_empty() { continue }
+    verdicts[id] = judge(railway, in_force, traffic, trains[id], causes[id])
+    if headway is not none and verdicts[id] is :diverted(diversion, _) {
+      traffic.hold(id, diversion.legs)
+    }
+  }
+
+  verdicts
 }
 
 spec fn legs_to_run(train: Train, verdict: Verdict) -> [Leg] {
   match verdict {
     :as_planned => train.plan
     :diverted(diversion, _) => diversion.legs
-    :stranded(_) => []
+    :crowded_out(_, _) | :stranded(_) => []
   }
 }
 
@@ -78,6 +99,7 @@ spec fn is_right(
       and is_route(railway, in_force, train.trip, diversion.legs)
       and never_leaves(diversion.legs, train.trip.destination)
       and lists_missed_stops(train, diversion.legs, diversion.missed_stops)
+    :crowded_out(_, _) => not is_plan_open and not strands(railway, in_force, train.trip)
     :stranded(blockage) =>
       strands(railway, in_force, train.trip) and explains(railway, in_force, train.trip, blockage)
   }
@@ -100,30 +122,34 @@ spec fn explains(
     }
 }
 
-fn judge(railway: Railway, in_force: Set<RequestId>, train: Train) -> Verdict {
-  proved require train.fits(railway.track)
+// Decides for a train whose plan is closed by these causes.
+fn judge(
+  railway: Railway,
+  in_force: Set<RequestId>,
+  traffic: Traffic,
+  train: Train,
+  causes: Set<RequestId>,
+) -> Verdict {
+  proved require any leg in train.plan { not is_open(railway.closures, in_force, leg) }
   claim is_right(railway, in_force, train, result)
-  claim if result is :diverted(_, causes) {
-    every request: RequestId {
-      causes.has(request)
-        == (in_force.has(request) and is_in_the_way(railway.closures, request, train.plan))
-    }
+  claim if result is :diverted(_, given) | :crowded_out(_, given) { given == causes }
+
+  if diversions.find(railway, in_force, traffic, train) is some(diversion) {
+    return :diverted(diversion, causes)
   }
 
-  causes = obstacles(railway.closures, in_force, train.plan)
-  if causes.is_empty() { return :as_planned }
-  diversion = diversions.find(railway, in_force, no_traffic, train)
-    else return :stranded(explain(railway, in_force, train.trip))
-  :diverted(diversion, causes)
+  if explain(railway, in_force, train.trip) is some(blockage) { return :stranded(blockage) }
+  :crowded_out(crowding.culprits(railway, in_force, traffic, train.trip), causes)
 }
 
-fn explain(railway: Railway, in_force: Set<RequestId>, trip: Trip) -> Blockage {
-  proved require strands(railway, in_force, trip)
-  claim explains(railway, in_force, trip, result)
+// Returns none if the closures alone leave the train a route.
+fn explain(railway: Railway, in_force: Set<RequestId>, trip: Trip) -> Blockage? {
+  claim (result is not none) == strands(railway, in_force, trip)
+  claim if result is some(blockage) { explains(railway, in_force, trip, blockage) }
 
   // A remedy has to be in every blocking set, so it's enough to try those in the first.
   sets = blocking_sets(railway, in_force, trip)
-  candidates = sets[0]
+  candidates = try sets.first()
   var remedies = Set<RequestId>()
   for request in candidates {
     invariant every other: RequestId {

@@ -8,30 +8,40 @@ import ./diversions { Diversion }
 import ./routes { Leg, Railway }
 import ./timetable { Train }
 import ./track { Track }
+import ./traffic { TrainId }
 
-// Lists the stranded trains and then the diverted ones, each in order of departure.
-pub fn advisory(railway: Railway, trains: [Train], verdicts: [Verdict]) -> Text {
+// Lists the stranded trains, the crowded-out ones and the diverted ones, each in order of
+// departure.
+pub fn advisory(
+  railway: Railway,
+  trains: [Train],
+  verdicts: [Verdict],
+  has_headway: Bool = false,
+) -> Text {
   require trains.size == verdicts.size
 
-  var stranded = List<Text>(), diverted = List<Text>()
-  for i in List.filled_by(trains.size, i => i).sorted_by(i => trains[i].trip.departs) {
+  var stranded = List<Text>(), crowded_out = List<Text>(), diverted = List<Text>()
+  for i in timetable.by_departure(trains) {
     match verdicts[i] {
       :as_planned => {}
       :diverted(diversion, causes) =>
         diverted.push(paragraph(diverted_lines(railway, trains[i], diversion, causes)))
+      :crowded_out(taken_by, causes) =>
+        crowded_out.push(paragraph(crowded_out_lines(railway, trains, i, taken_by, causes)))
       :stranded(blockage) => stranded.push(paragraph(stranded_lines(railway, trains[i], blockage)))
     }
   }
 
   requests = railway.closures.requests.size.with_noun("request", "requests")
   as_planned = verdicts.count(verdict => verdict is :as_planned)
+  crowded_count = if has_headway { "{crowded_out.size.with_commas()} crowded out, " } else { "" }
   summary: List<Text> = [
     "Advisory for {trains.size.with_noun("train", "trains")} and {requests}: "
-      + "{stranded.size.with_commas()} stranded, {diverted.size.with_commas()} diverted, "
+      + "{stranded.size.with_commas()} stranded, {crowded_count}{diverted.size.with_commas()} diverted, "
       + "{as_planned.with_commas()} as planned.\n",
   ]
 
-  (summary + stranded + diverted).join("\n")
+  (summary + stranded + crowded_out + diverted).join("\n")
 }
 
 // Names come from the crews' files, so they mustn't be able to forge a line or drive the terminal.
@@ -65,6 +75,26 @@ fn stranded_lines(railway: Railway, train: Train, blockage: Blockage) -> List<Te
   )
 
   lines
+}
+
+fn crowded_out_lines(
+  railway: Railway,
+  trains: [Train],
+  id: TrainId,
+  taken_by: Set<TrainId>,
+  causes: Set<RequestId>,
+) -> List<Text> {
+  train = trains[id]
+  others = taken_by.keys()
+    .sorted_by(other => (trains[other].trip.departs, other))
+    .map(other => "{trains[other].name} ({show(trains[other].trip.departs)})")
+
+  [
+    "CROWDED OUT {heading(railway.track, train)}",
+    "  Planned route closed by: {names(railway.closures, causes)}",
+    "  No free route arrives by {show(train.trip.deadline)}, {lateness(train, train.trip.deadline)}",
+    "  Track taken by: {others.join(", ")}",
+  ]
 }
 
 fn diverted_lines(

@@ -71,3 +71,23 @@ test "a wait of more than a day doesn't read as a wait until tonight" {
     "    9.1.2027 00:00  9.1.2027 00:10  bc      B to C",
   ]
 }
+
+test "the trains that take the track are listed by departure and then by row, whatever their names" {
+  trains = [
+    "X,electric,7.1.2027,22:20,B,ab,0",
+    "Z,electric,7.1.2027,22:05,B,ab,0",
+    "X,electric,7.1.2027,22:05,W,aw,0",
+    "1,electric,7.1.2027,22:00,A,ab bc,25",
+  ].map(row => train(row))
+
+  railway = closed(["ab 21:00 22:05"])
+  expect advisory(railway, trains, advice.advise(railway, trains, 3m), has_headway: true) == """
+    Advisory for 4 trains and 1 request: 0 stranded, 1 crowded out, 0 diverted, 3 as planned.
+
+    CROWDED OUT 1 (electric), 7.1.2027 22:00 from A to C
+      Planned route closed by: V0 (crew)
+      No free route arrives by 7.1.2027 22:45, 25 min late
+      Track taken by: Z (7.1.2027 22:05), X (7.1.2027 22:05), X (7.1.2027 22:20)
+
+    """
+}

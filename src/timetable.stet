@@ -32,6 +32,11 @@ pub fn Train.stop_before(self, leg: Int) -> Stop? {
   Stop { station: @plan[leg].from, length, departs: @plan[leg].enters }
 }
 
+// The trains' positions in order of departure, and of the file on a tie.
+pub fn by_departure(trains: [Train]) -> List<Int> {
+  List.filled_by(trains.size, i => i).sorted_by(i => trains[i].trip.departs)
+}
+
 type Minutes = Int where it >= 0
 
 data Row {
