@@ -1,4 +1,4 @@
-// closure-check TRACK TRAINS CLOSURES
+// closure-check [--headway N] TRACK TRAINS CLOSURES
 import cli
 import io
 import system
@@ -10,20 +10,25 @@ import ./routes { Railway }
 import ./timetable { Train }
 import ./track { Track }
 
+type Headway = Int where 1 <= it <= 60
+
 // Lists the trains that track closures would divert or strand, and the requests responsible.
 data Options {
   track: cli.File,     // CSV: section, from, to, minutes, wired
   trains: cli.File,    // CSV: train, traction, date, departs, from, route, max_delay
   closures: cli.File,  // CSV: request, crew, section, first_date, last_date, from, until
+  headway: Headway?,   // keep diversions clear of other trains, and N minutes behind them
 }
 
-Options is cli.Cli { track as "TRACK", trains as "TRAINS", closures as "CLOSURES" }
+Options is cli.Cli {
+  track as "TRACK", trains as "TRAINS", closures as "CLOSURES", headway as "--headway N"
+}
 
-table Outcome   | exit_code: u8 {
-  all_run       | 0
-  some_stranded | 1
-  bad_input     | 2
-  output_lost   | 3
+table Outcome | exit_code: u8 {
+  all_run     | 0
+  some_stuck  | 1
+  bad_input   | 2
+  output_lost | 3
 }
 
 fn read_file<T: Owned>(file: cli.File, parse: fn(Str) -> T fails Mistake) -> T {
@@ -45,13 +50,16 @@ fn give_up(outcome: Outcome, message: Str) -> u8 {
 fn main() -> u8 {
   options = cli.read<Options>("closure-check") catch e { return cli.report(e) }
   (railway, trains) = read_inputs(options) catch e { return give_up(:bad_input, e.message) }
-  verdicts = advice.advise(railway, trains)
-  io.write_stdout(report.advisory(railway, trains, verdicts)) catch e {
+  headway = options.headway.map(minutes => minutes * 1m)
+  verdicts = advice.advise(railway, trains, headway)
+  io.write_stdout(
+    report.advisory(railway, trains, verdicts, has_headway: headway is not none)
+  ) catch e {
     return give_up(:output_lost, "the list is incomplete: {e}")
   }
 
-  outcome: Outcome = if verdicts.any(verdict => verdict is :stranded(_)) {
-    :some_stranded
+  outcome: Outcome = if verdicts.any(verdict => verdict is :stranded(_) | :crowded_out(_, _)) {
+    :some_stuck
   } else {
     :all_run
   }
