@@ -1,23 +1,48 @@
 // Checks each line of a printed advisory against the model of the week that it's about.
-import ./week { Run, Week }
+import ./week { Passage, Run, Week }
 
 // Returns the exit code that goes with the list.
 pub fn check(week: Week, printed: Str) -> Int {
   runs = week.runs.sorted_by(run => run.start().1)
   stranded = runs.filter(run => week.strands(week.requests, run))
-  diverted = runs.filter(run => not stranded.has(run) and not week.in_the_way(run).is_empty())
-
+  kept = runs.filter(run => week.in_the_way(run).is_empty())
   paragraphs = printed.split_text("\n\n").map(paragraph => paragraph.lines())
+  for i, run in stranded { check_stranded(week, run, paragraphs[1 + i]) }
+
+  // There may be several fastest routes, so each train is judged against those that were printed.
+  var turn = Week { ..week, held: kept.flat_map(run => planned_passages(run)) }
+  crowded_count = paragraphs.count(lines => lines[0].starts_with("CROWDED OUT"))
+  var crowded_out = 0, diverted = 0
+  for run in runs.filter(run => not stranded.has(run) and not kept.has(run)) {
+    if turn.strands(week.requests, run) {
+      check_crowded_out(turn, run, paragraphs[1 + stranded.size + crowded_out])
+      crowded_out += 1
+    } else {
+      lines = paragraphs[1 + stranded.size + crowded_count + diverted]
+      passages = check_diverted(turn, run, lines)
+      turn.held.extend(passages)
+      diverted += 1
+    }
+  }
+
   trains = runs.size.with_noun("train", "trains")
   requests = week.requests.size.with_noun("request", "requests")
   summary = "Advisory for {trains} and {requests}: {stranded.size} stranded, "
-    + "{diverted.size} diverted, {runs.size - stranded.size - diverted.size} as planned."
+    + (if week.headway is none { "" } else { "{crowded_out} crowded out, " })
+    + "{diverted} diverted, {kept.size} as planned."
   expect paragraphs[0] == [summary[..]]
-  expect paragraphs.size == 1 + stranded.size + diverted.size
-  for i, run in stranded { check_stranded(week, run, paragraphs[1 + i]) }
-  for i, run in diverted { check_diverted(week, run, paragraphs[1 + stranded.size + i]) }
+  expect paragraphs.size == 1 + stranded.size + crowded_out + diverted
 
-  if stranded.is_empty() { 0 } else { 1 }
+  if stranded.is_empty() and crowded_out == 0 { 0 } else { 1 }
+}
+
+fn planned_passages(run: Run) -> List<Passage> {
+  run.steps.map(step => Passage {
+    train: run.name,
+    link: step.link,
+    from: step.from,
+    enters: step.enters,
+  })
 }
 
 fn heading(week: Week, run: Run) -> Text {
@@ -31,9 +56,7 @@ fn arrival(week: Week, run: Run, minute: Int) -> Text {
   "{shown}, {(minute - run.arrives).abs()} min {if minute > run.arrives { "late" } else { "early" }}"
 }
 
-fn without(requests: [Text], withdrawn: Str) -> List<Text> {
-  requests.filter(request => request != withdrawn)
-}
+fn without(names: [Text], left_out: Str) -> List<Text> { names.filter(name => name != left_out) }
 
 fn check_stranded(week: Week, run: Run, lines: [Str]) {
   expect lines[0] == "STRANDED {heading(week, run)}"
@@ -60,7 +83,30 @@ fn check_stranded(week: Week, run: Run, lines: [Str]) {
     }
 }
 
-fn check_diverted(week: Week, run: Run, lines: [Str]) {
+fn label(week: Week, run: Run) -> Text { "{run.name} ({week.season.show(run.start().1)})" }
+
+fn is_kept_out_by(week: Week, run: Run, trains: [Text]) -> Bool {
+  Week { ..week, held: week.held.filter(passage => trains.has(passage.train)) }.strands(
+    week.requests, run,
+  )
+}
+
+fn check_crowded_out(week: Week, run: Run, lines: [Str]) {
+  expect lines.size == 4 and lines[0] == "CROWDED OUT {heading(week, run)}"
+  expect lines[1] == "  Planned route closed by: {week.in_the_way(run).join(", ")}"
+  expect lines[2] == "  No free route arrives by {arrival(week, run, run.deadline)}"
+
+  named = week.runs
+    .sorted_by(other => other.start().1)
+    .filter(other => lines[3].contains(label(week, other)))
+  expect lines[3] == "  Track taken by: {named.map(other => label(week, other)).join(", ")}"
+  trains = named.map(other => other.name)
+  expect is_kept_out_by(week, run, trains)
+  for train in trains { expect not is_kept_out_by(week, run, without(trains, train)) }
+}
+
+// Returns the track that the diversion takes.
+fn check_diverted(week: Week, run: Run, lines: [Str]) -> List<Passage> {
   expect lines[0] == "DIVERTED {heading(week, run)}"
   expect lines[1] == "  Planned route closed by: {week.in_the_way(run).join(", ")}"
 
@@ -108,7 +154,8 @@ fn may_mean(week: Week, cell: Str, minute: Int) -> Bool {
 }
 
 // Drives the train as the rows say. A time with no date means the next that the clocks show it.
-fn check_itinerary(week: Week, run: Run, calls: Calls, rows: [Str]) {
+fn check_itinerary(week: Week, run: Run, calls: Calls, rows: [Str]) -> List<Passage> {
+  var passages = List<Passage>()
   var station = run.start().0, now = run.start().1, waits = List<Span>()
   for row in rows {
     cells = row.split_text("  ").map(cell => cell.trim()).filter(cell => not cell.is_empty())
@@ -133,6 +180,7 @@ fn check_itinerary(week: Week, run: Run, calls: Calls, rows: [Str]) {
     // It only leaves the planned tracks if none of them would do.
     expect run.steps.any(step => step.link == link)
       or not run.steps.any(step => can_run(week, run, step.link, leg, to))
+    passages.push(Passage { train: run.name, link, from: station, enters: start })
     station = to
   }
 
@@ -142,11 +190,13 @@ fn check_itinerary(week: Week, run: Run, calls: Calls, rows: [Str]) {
       wait => wait.station == stop.station and wait.start <= stop.start and stop.end <= wait.end
     )
   }
+
+  passages
 }
 
 fn can_run(week: Week, run: Run, link: Int, leg: Span, to: Int) -> Bool {
   week.links_from(leg.station, run.is_electric).has(link)
     and week.links[link].other_end(leg.station) == to
     and week.links[link].minutes == leg.end - leg.start
-    and week.is_free(week.requests, link, leg.start)
+    and week.is_free(week.requests, link, leg.station, leg.start)
 }

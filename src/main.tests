@@ -158,19 +158,19 @@ test "output that's lost has its own exit code" with scenarios {
 }
 
 // Runs the command on a drawn week, checks all that it prints, and returns that.
-fn audited_list(seed: u32) -> Text {
-  week = Week.from_seed(seed)
+fn audited_list(week: Week) -> Text {
   write_file("track", week.track_csv())
   write_file("trains", week.trains_csv())
   write_file("closures", week.closures_csv)
-  outcome = run_check()
+  option = if week.headway is some(minutes) { "--headway {minutes}" } else { "" }
+  outcome = run_command("{option} track trains closures")
   expect outcome.stderr == ""
   expect outcome.exit_code == audit.check(week, outcome.stdout)
   outcome.stdout
 }
 
 test "the printed list is the model's" (seed: u32) with scenarios {
-  with_example(() => { _ = audited_list(seed) })
+  with_example(() => { _ = audited_list(Week.from_seed(seed)) })
 }
 
 type Year = Int where 2029 <= it <= 7999
@@ -185,8 +185,8 @@ test "a train in any year, with any delay, is judged quickly and leaves the othe
 ) with scenarios {
   shifts = each("00:00,24:00", "00:00,23:59", "06:00,18:00 18:05,06:00")
   with_example(() => {
-    others = audited_list(seed).split_text("\n\n").map(part => part.trim())[1..]
     week = Week.from_seed(seed)
+    others = audited_list(week).split_text("\n\n").map(part => part.trim())[1..]
     train = "far,diesel,1.1.{year},23:00,X,shut,{"9".repeat(digits)}\n"
     rows = shifts.words().map(hours => "W,x,shut,1.1.2020,31.12.9999,{hours}\n")
     write_file("track", week.track_csv() + "shut,X,Y,10,no\nspare,X,Y,20,no\n")
@@ -208,13 +208,29 @@ test "it's the model's on 400 fixed weeks, which have every kind of line" with s
   set_time_limit(120s)
   with_example(() => {
     var printed = ""
-    for seed in 0..400 { printed.add(audited_list(u32(seed))) }
+    for seed in 0..400 { printed.add(audited_list(Week.from_seed(u32(seed)))) }
     for part in [
       "Blocked outright", "Blocked together", "No single", "Freed by", "Stops dropped", "(wait)",
       "min early", "min late", "on time", " CET", " CEST", "28.3.2027", "29.2.2028", "1.1.2027",
     ] {
       expect printed.count(part) >= 10
     }
+  })
+}
+
+test "with a headway, the printed list is the model's" (seed: u32) with scenarios {
+  set_time_limit(120s)
+  with_example(() => { _ = audited_list(Week.busy_from_seed(seed)) })
+}
+
+test "it's the model's on 100 busy weeks, where trains are crowded out by one or by several"
+    with scenarios {
+  set_time_limit(120s)
+  with_example(() => {
+    var printed = ""
+    for seed in 0..100 { printed.add(audited_list(Week.busy_from_seed(u32(seed)))) }
+    lists = printed.lines().filter(line => line.starts_with("  Track taken by"))
+    for size in 1..=3 { expect lists.count(line => line.count("(") == size) >= 10 }
   })
 }
 

@@ -63,6 +63,9 @@ pub data Run {
 // A request goes by its label in the list, such as "V1 (north)".
 data Work { request: Text, start: Int, end: Int }
 
+// A train's run over one section, which it has been given.
+pub data Passage { train: Text, link: Int, from: Int, enters: Int }
+
 pub data Week {
   season: Season,
   links: List<Link> = [],
@@ -70,6 +73,8 @@ pub data Week {
   requests: List<Text> = [],            // in the order of the file
   works: Map<Int, List<Work>> = Map(),  // by link
   closures_csv: Text = "request,crew,section,first_date,last_date,from,until\n",
+  headway: Int? = none,
+  held: List<Passage> = [],
 }
 
 // Mostly a multiple of five, so that times often touch, and sometimes a minute more.
@@ -84,6 +89,22 @@ pub fn Week.from_seed(seed: u32) -> Week {
   for _ in 0..6 + rng.below(30) { week.draw_row(edit rng) }
   count = 1 + rng.below(6)
   while week.runs.size < count { week.draw_run(edit rng) }
+  week
+}
+
+// The same week with a headway, and with enough trains on one night to get in one another's way.
+pub fn Week.busy_from_seed(seed: u32) -> Week {
+  var week = Week.from_seed(seed), rng = random.new(~seed)
+  week.headway = rng.choice([1, 3, 5, 10, 15, 60])
+  count = 15 + rng.below(25)
+  while week.runs.size < count {
+    before = week.runs.size
+    week.draw_run(edit rng)
+    if week.runs[before..].any(run => (run.start().1 - 2 * day).abs() > 90) {
+      week.runs.truncate(before)
+    }
+  }
+
   week
 }
 
@@ -173,8 +194,23 @@ pub fn Week.meets(self, request: Str, link: Int, enters: Int) -> Bool {
   })
 }
 
-pub fn Week.is_free(self, granted: [Text], link: Int, enters: Int) -> Bool {
-  not granted.any(request => @meets(request, link, enters))
+// Whether a run that starts then shares a minute with an oncoming train, or is too close to one
+// that's going the same way.
+fn Week.clashes(self, link: Int, from: Int, enters: Int) -> Bool {
+  headway = @headway else return false
+  minutes = @links[link].minutes
+  @held.any(
+    other => other.link == link
+      and if other.from == from {
+        (other.enters - enters).abs() < headway
+      } else {
+        max(other.enters, enters) < min(other.enters, enters) + minutes
+      }
+  )
+}
+
+pub fn Week.is_free(self, granted: [Text], link: Int, from: Int, enters: Int) -> Bool {
+  not @clashes(link, from, enters) and not granted.any(request => @meets(request, link, enters))
 }
 
 pub fn Week.in_the_way(self, run: Run) -> List<Text> {
@@ -193,7 +229,9 @@ pub fn Week.first_arrival(self, granted: [Text], run: Run, start: (Int, Int), go
       places.add((station, minute + 1))
       for link in exits[station] {
         to = @links[link].other_end(station) else panic("the link leads from here")
-        if @is_free(granted, link, minute) { places.add((to, minute + @links[link].minutes)) }
+        if @is_free(granted, link, station, minute) {
+          places.add((to, minute + @links[link].minutes))
+        }
       }
     }
   }
