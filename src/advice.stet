@@ -1,14 +1,16 @@
 // Decides what becomes of each train if every request goes ahead.
 import ./blocking { blocking_sets, is_blocking_set, is_needed, runs_without }
 import ./closures { Closure, RequestId }
+import ./corridor { Corridor, everywhere }
 import ./crowding
 import ./diversions { Diversion }
 import ./routes {
   Leg, Railway, Trip, is_in_the_way, is_open, is_route, never_leaves, obstacles, strands,
 }
+import ./search { fastest_route }
 import ./stops { lists_missed_stops }
 import ./timetable { Train }
-import ./traffic { Traffic, TrainId }
+import ./traffic { Traffic, TrainId, no_traffic }
 
 pub type Verdict =
   | as_planned
@@ -134,22 +136,28 @@ fn judge(
   claim is_right(railway, in_force, train, result)
   claim if result is :diverted(_, given) | :crowded_out(_, given) { given == causes }
 
-  if diversions.find(railway, in_force, traffic, train) is some(diversion) {
+  // Traffic makes searches both slower and more numerous, so only then does a corridor pay.
+  trip = train.trip
+  is_alone = traffic.runs.is_empty()
+  corridor = if is_alone { everywhere } else { Corridor.of(railway.track, trip) }
+  if diversions.find(railway, in_force, traffic, train, corridor) is some(diversion) {
     return :diverted(diversion, causes)
   }
 
-  if explain(railway, in_force, train.trip) is some(blockage) { return :stranded(blockage) }
-  :crowded_out(crowding.culprits(railway, in_force, traffic, train.trip), causes)
+  if is_alone or fastest_route(railway, in_force, no_traffic, trip, corridor) is none {
+    return :stranded(explain(railway, in_force, trip))
+  }
+
+  :crowded_out(crowding.culprits(railway, in_force, traffic, trip, corridor), causes)
 }
 
-// Returns none if the closures alone leave the train a route.
-fn explain(railway: Railway, in_force: Set<RequestId>, trip: Trip) -> Blockage? {
-  claim (result is not none) == strands(railway, in_force, trip)
-  claim if result is some(blockage) { explains(railway, in_force, trip, blockage) }
+fn explain(railway: Railway, in_force: Set<RequestId>, trip: Trip) -> Blockage {
+  proved require strands(railway, in_force, trip)
+  claim explains(railway, in_force, trip, result)
 
   // A remedy has to be in every blocking set, so it's enough to try those in the first.
   sets = blocking_sets(railway, in_force, trip)
-  candidates = try sets.first()
+  candidates = sets[0]
   var remedies = Set<RequestId>()
   for request in candidates {
     invariant every other: RequestId {

@@ -1,5 +1,6 @@
 // Finds the trains that are to blame for crowding another one out.
 import ./closures { RequestId }
+import ./corridor { Corridor }
 import ./routes { Leg, Railway, Trip, is_route }
 import ./search { fastest_route }
 import ./traffic { Traffic, TrainId, shuts_out }
@@ -40,7 +41,9 @@ pub fn culprits(
   in_force: Set<RequestId>,
   traffic: Traffic,
   trip: Trip,
+  corridor: Corridor,
 ) -> Set<TrainId> {
+  proved require corridor.covers(railway.track, trip)
   proved require shuts_out(railway, in_force, traffic, trip)
   claim take_track(railway, in_force, traffic, trip, result)
   claim every train in result {
@@ -50,7 +53,7 @@ pub fn culprits(
   // Only the trains in the way of the best route so far are added, so one elsewhere costs no
   // search.
   var suspects = Set<TrainId>()
-  while route_past(railway, in_force, traffic, trip, suspects) is some(legs) {
+  while route_past(railway, in_force, traffic, trip, corridor, suspects) is some(legs) {
     suspects.extend(legs.flat_map(leg => traffic.in_the_way(leg)).map(hold => hold.train))
   }
 
@@ -58,7 +61,7 @@ pub fn culprits(
   for train in suspects {
     var others = trains
     _ = others.swap_remove(train)
-    if route_past(railway, in_force, traffic, trip, others) is none { trains = others }
+    if route_past(railway, in_force, traffic, trip, corridor, others) is none { trains = others }
   }
 
   trains
@@ -70,9 +73,11 @@ fn route_past(
   in_force: Set<RequestId>,
   traffic: Traffic,
   trip: Trip,
+  corridor: Corridor,
   trains: Set<TrainId>,
 ) -> List<Leg>? {
+  proved require corridor.covers(railway.track, trip)
   claim (result is none) == take_track(railway, in_force, traffic, trip, trains)
 
-  fastest_route(railway, in_force, traffic.only(trains), trip)
+  fastest_route(railway, in_force, traffic.only(trains), trip, corridor)
 }

@@ -5,7 +5,10 @@ import ./samples { closed, holding, train }
 fn blamed(others: [Str], lines: [Str]) -> List<TrainId> {
   railway = closed(lines)
   trip = train("T,electric,7.1.2027,22:00,A,ab bc,10").trip
-  culprits(railway, railway.closures.all_requests(), holding(others), trip).keys().sorted()
+  corridor = Corridor.of(railway.track, trip)
+  culprits(railway, railway.closures.all_requests(), holding(others), trip, corridor)
+    .keys()
+    .sorted()
 }
 
 test "a train on each line is named, and none that runs elsewhere or at another time" {

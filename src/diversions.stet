@@ -1,6 +1,7 @@
 // Chooses a diversion that stays close to the plan. The fastest route alone would run through every
 // stop, and could swap tracks on a double line for no reason.
 import ./closures { RequestId }
+import ./corridor { Corridor, everywhere }
 import ./routes { Leg, Railway, Trip, fits_track, is_open, never_leaves }
 import ./search { fastest_route }
 import ./stops { lists_missed_stops }
@@ -15,7 +16,9 @@ pub fn find(
   in_force: Set<RequestId>,
   traffic: Traffic,
   train: Train,
+  corridor: Corridor = everywhere,
 ) -> Diversion? {
+  proved require corridor.covers(railway.track, train.trip)
   claim if result is some(diversion) {
     is_free_route(railway, in_force, traffic, train.trip, diversion.legs)
   }
@@ -29,14 +32,14 @@ pub fn find(
 
   // The train gets to its latest stop by `done`, and can finish the rest of its trip by `onward`.
   var done = List<Leg>(), rest = train.trip
-  var onward = try fastest_route(railway, in_force, traffic, rest)
+  var onward = try fastest_route(railway, in_force, traffic, rest, corridor)
   for planned in 1..train.plan.size {
     invariant leads_to(railway, in_force, traffic, train.trip, done, rest)
     invariant is_free_route(railway, in_force, traffic, rest, onward)
     invariant never_leaves(done, rest.destination) and never_leaves(onward, rest.destination)
 
     stop = train.stop_before(planned) else continue
-    call = call_at(railway, in_force, traffic, rest, stop) else continue
+    call = call_at(railway, in_force, traffic, rest, corridor, stop) else continue
     done.extend(call.approach)
     rest = call.rest
     onward = call.onward
@@ -55,9 +58,10 @@ fn call_at(
   in_force: Set<RequestId>,
   traffic: Traffic,
   trip: Trip,
+  corridor: Corridor,
   stop: Stop,
 ) -> Call? {
-  proved require trip.avoids is none
+  proved require trip.avoids is none and corridor.covers(railway.track, trip)
   claim if result is some(call) {
     never_leaves(call.approach, trip.destination) and never_leaves(call.onward, trip.destination)
   }
@@ -72,7 +76,7 @@ fn call_at(
   approach = try fastest_route(railway, in_force, traffic, to_stop)
   arrives = approach.map(leg => leg.leaves).max() else trip.departs
   rest = Trip { ..trip, origin: stop.station, departs: max(arrives + stop.length, stop.departs) }
-  Call { approach, rest, onward: try fastest_route(railway, in_force, traffic, rest) }
+  Call { approach, rest, onward: try fastest_route(railway, in_force, traffic, rest, corridor) }
 }
 
 fn prefer_plan(

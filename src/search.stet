@@ -3,16 +3,20 @@
 // again when a closure beside it ends or another train clears the track, so no night after the
 // train's arrival is ever waited out.
 import ./closures { RequestId }
+import ./corridor { Corridor, everywhere }
 import ./routes { Leg, Railway, Trip, fits_track, is_open, never_leaves }
 import ./track { SectionId, StationId, Track }
 import ./traffic { Traffic, is_free_route, shuts_out }
 
+// A corridor only saves work, since no route leaves it.
 pub fn fastest_route(
   railway: Railway,
   in_force: Set<RequestId>,
   traffic: Traffic,
   trip: Trip,
+  corridor: Corridor = everywhere,
 ) -> List<Leg>? {
+  proved require corridor.covers(railway.track, trip)
   claim if result is some(legs) { is_free_route(railway, in_force, traffic, trip, legs) }
   claim if result is some(legs) { never_leaves(legs, trip.destination) }
   claim (result is none) == shuts_out(railway, in_force, traffic, trip)
@@ -26,7 +30,7 @@ pub fn fastest_route(
     invariant search.misses_nothing(railway, in_force, traffic)
 
     if station == trip.destination { return search.trace_back(railway, in_force, traffic) }
-    search.explore(railway, in_force, traffic, station, time)
+    if corridor.has(station, time) { search.explore(railway, in_force, traffic, station, time) }
   }
 
   prove every legs: List<Leg> { not is_free_route(railway, in_force, traffic, trip, legs) } by {

@@ -17,6 +17,7 @@ pub type Train {
   claim makes_trip(@trip, @plan) and @trip.origin != @trip.destination
   claim @trip.departs == @plan[0].enters and @trip.avoids is none
   claim @trip.deadline == @plan[@plan.size - 1].leaves + @max_delay
+  claim @trip.deadline < end_of_calendar
 
 // The train could follow its plan if nothing were closed.
 pub spec fn Train.fits(self, track: Track) -> Bool {
@@ -52,7 +53,7 @@ data Row {
 Row is csv.Csv
 
 // Every train arrives before this, so that the morning after its last night still has a date.
-const end_of_calendar = Date { year: 9999, month: 12, day: 30 }.start_of_day()
+pub const end_of_calendar = Date { year: 9999, month: 12, day: 30 }.start_of_day()
 
 pub fn read(text: Str, track: Track) -> List<Train> {
   claim if succeeds {

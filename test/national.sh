@@ -49,6 +49,21 @@ summary="Advisory for 10,000 trains and 950 requests: 2,500 stranded, 2,500 dive
 [ "$(grep -c '^  Blocked together by: early\([0-9]*\) (crew), late\1 (crew)$' out)" = 2500 ]
 [ "$(grep -c '^  Arrives .*, 10 min late$' out)" = 2500 ]
 
+# A diesel goes round by the next line, five minutes behind that line's own train. It has to wait
+# for a longer headway, and with one of an hour it's crowded out. Stranded trains stay as they were.
+with_headway() {
+  timeout $((3 * seconds + 10)) "$PROGRAM" --headway "$1" track.csv trains.csv closures.csv > out ||
+    [ $? = 1 ]
+  counts="2,500 stranded, $2, 5,000 as planned"
+  [ "$(head -n 1 out)" = "Advisory for 10,000 trains and 950 requests: $counts." ]
+  [ "$(sed -n '2,12501p' out)" = "$(sed -n '2,12501p' by_range)" ]
+}
+
+with_headway 20 "0 crowded out, 2,500 diverted"
+[ "$(grep -c '^  Arrives .*, 25 min late$' out)" = 2500 ]
+with_headway 60 "2,500 crowded out, 0 diverted"
+[ "$(grep -c '^  Track taken by: T' out)" = 2500 ]
+
 # A mistyped year, or a delay that's meant as "no limit", takes no longer than any other train.
 expect_quick() {
   { head -n 2 trains.csv; echo "$1"; } > two.csv
