@@ -52,32 +52,19 @@ pub fn culprits(
 
   // Only the trains in the way of the best route so far are added, so one elsewhere costs no
   // search.
-  var suspects = Set<TrainId>()
-  while route_past(railway, in_force, traffic, trip, corridor, suspects) is some(legs) {
-    suspects.extend(legs.flat_map(leg => traffic.in_the_way(leg)).map(hold => hold.train))
+  var suspects = Traffic(traffic.headway)
+  while fastest_route(railway, in_force, suspects, trip, corridor) is some(legs) {
+    for hold in legs.flat_map(leg => traffic.in_the_way(leg)) {
+      if not suspects.runs.has(hold.train) { suspects.hold(hold.train, traffic.runs[hold.train]) }
+    }
   }
 
-  var trains = suspects
-  for train in suspects {
-    var others = trains
-    _ = others.swap_remove(train)
-    if route_past(railway, in_force, traffic, trip, corridor, others) is none { trains = others }
+  for train in suspects.runs.keys() {
+    suspects.release(train)
+    if fastest_route(railway, in_force, suspects, trip, corridor) is not none {
+      suspects.hold(train, traffic.runs[train])
+    }
   }
 
-  trains
-}
-
-// A route that keeps clear of the closures and of these trains, as if no other held any track.
-fn route_past(
-  railway: Railway,
-  in_force: Set<RequestId>,
-  traffic: Traffic,
-  trip: Trip,
-  corridor: Corridor,
-  trains: Set<TrainId>,
-) -> List<Leg>? {
-  proved require corridor.covers(railway.track, trip)
-  claim (result is none) == take_track(railway, in_force, traffic, trip, trains)
-
-  fastest_route(railway, in_force, traffic.only(trains), trip, corridor)
+  Set.of(suspects.runs.keys())
 }

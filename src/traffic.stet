@@ -44,6 +44,14 @@ fn Schedule.add(edit self, hold: Hold) {
   @holds.insert(@holds.partition_point(other => other.leg.enters <= hold.leg.enters), hold)
 }
 
+fn Schedule.remove(edit self, train: TrainId) {
+  claim every hold: Hold {
+    @holds.has(hold) == (hold.train != train and (old @holds).has(hold))
+  }
+
+  @holds.retain(hold => hold.train != train)
+}
+
 fn Schedule.in_the_way(self, leg: Leg, headway: Duration) -> List<Hold> {
   claim every hold: Hold {
     result.has(hold) == (@holds.has(hold) and clash(leg, hold.leg, headway))
@@ -89,16 +97,12 @@ pub fn Traffic.hold(edit self, train: TrainId, run: [Leg]) {
   @runs[train] = run
 }
 
-// The track that these trains hold, without the others.
-pub fn Traffic.only(self, trains: Set<TrainId>) -> Traffic {
-  claim result.headway == @headway
-  claim every train: TrainId {
-    result.runs.get(train) == if trains.has(train) { @runs.get(train) } else { none }
-  }
+pub fn Traffic.release(edit self, train: TrainId) {
+  claim @headway == old @headway and not @runs.has(train)
+  claim every other: TrainId { other == train or @runs.get(other) == (old @runs).get(other) }
 
-  var part = Traffic(@headway)
-  for train in trains { part.hold(train, @runs[train]) }
-  part
+  run = @runs.swap_remove(train) else return
+  for leg in run { @by_section[leg.section].remove(train) }
 }
 
 // The holds that a train would clash with if it ran this leg.

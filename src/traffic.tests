@@ -28,6 +28,13 @@ test "a headway still counts once the section is empty" {
   expect not can_enter("A", each("21:01", "22:59"), 60m)
 }
 
+test "a train that's released leaves the others' holds as they were" {
+  var traffic = Traffic(3m)
+  for id in 0..3 { traffic.hold(id, run("A", "22:00")) }
+  traffic.release(1)
+  expect traffic.in_the_way(run("B", "22:00")[0]).map(hold => hold.train) == [0, 2]
+}
+
 data Drawn { is_on_bc: Bool, is_back: Bool, minute: u8 }
 
 fn Drawn.leg(self) -> Leg {
