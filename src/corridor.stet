@@ -1,6 +1,7 @@
 // Where a train can be, and until when, if it's still to arrive in time on an empty railway. That's
 // a narrow strip of a large network, so it saves work when one trip is searched many times over.
-import ./routes { Leg, Trip, fits_track }
+import ./closures { RequestId }
+import ./routes { Leg, Railway, Trip, fits_track, is_route }
 import ./timetable { end_of_calendar }
 import ./track { StationId, Track }
 
@@ -14,7 +15,7 @@ pub const everywhere = Corridor { narrows_after: none }
 
 pub fn Corridor.has(self, station: StationId, time: Moment) -> Bool {
   start = @narrows_after else return true
-  time <= start or (@latest.get(station) is some(latest) and time <= latest)
+  time <= start or reaches(@latest, station, time)
 }
 
 // It has the end of the trip, and the start of every leg whose end it has.
@@ -23,6 +24,25 @@ pub spec fn Corridor.covers(self, track: Track, trip: Trip) -> Bool {
     if fits_track(track, trip.traction, leg) and @has(leg.to, leg.leaves) {
       @has(leg.from, leg.enters)
     }
+  }
+}
+
+// No route leaves a corridor that covers its trip.
+pub proof fn has_route(
+  corridor: Corridor,
+  railway: Railway,
+  in_force: Set<RequestId>,
+  trip: Trip,
+  legs: [Leg],
+  first: Int,
+) {
+  require corridor.covers(railway.track, trip) and is_route(railway, in_force, trip, legs)
+  require 0 <= first <= legs.size
+  claim every i in first..legs.size { corridor.has(legs[i].from, legs[i].enters) }
+
+  if first < legs.size {
+    has_route(corridor, railway, in_force, trip, legs, first + 1)
+    prove corridor.has(legs[first].to, legs[first].leaves)
   }
 }
 
@@ -35,13 +55,31 @@ pub fn Corridor.of(track: Track, trip: Trip) -> Corridor {
   latest[trip.destination] = trip.deadline
   queue.push((trip.deadline, trip.destination), is_later)
   while queue.pop(is_later) is some((time, station)) {
+    invariant is_heap(queue.items(), is_later) and reaches(latest, trip.destination, trip.deadline)
+    invariant every visit in queue.items() { visit.0 <= trip.deadline }
+    invariant every leg: Leg {
+      if fits_track(track, trip.traction, leg) and reaches(latest, leg.to, leg.leaves) {
+        accounts_for(latest, queue, leg)
+      }
+    }
+
     if station == trip.origin { return Corridor { latest, narrows_after: time } }
-    for id in track.stations[station].sections {
+    sections = track.stations[station].sections
+    for tried, id in sections {
+      invariant is_heap(queue.items(), is_later)
+        and reaches(latest, trip.destination, trip.deadline)
+      invariant every visit in queue.items() { visit.0 <= trip.deadline }
+      invariant every leg: Leg {
+        if fits_track(track, trip.traction, leg) and reaches(latest, leg.to, leg.leaves) {
+          accounts_for(latest, queue, leg)
+            or (leg.to == station and leg.leaves <= time and sections[tried..].has(leg.section))
+        }
+      }
+
       section = track.sections[id]
       from = section.far_end(station) else continue
       enters = time - section.running_time
-      is_known = latest.get(from) is some(known) and enters <= known
-      if trip.traction.can_use(section) and not is_known {
+      if trip.traction.can_use(section) and not reaches(latest, from, enters) {
         latest[from] = enters
         queue.push((enters, from), is_later)
       }
@@ -49,6 +87,21 @@ pub fn Corridor.of(track: Track, trip: Trip) -> Corridor {
   }
 
   panic("a train's plan joins its origin to its destination")
+}
+
+// A train that's at this station at this time is known to be able to reach the destination.
+fn reaches(latest: Map<StationId, Moment>, station: StationId, time: Moment) -> Bool {
+  latest.get(station) is some(last) and time <= last
+}
+
+// The leg's start is known, or else there's a visit to come that will find it.
+spec fn accounts_for(
+  latest: Map<StationId, Moment>,
+  queue: Heap<(Moment, StationId)>,
+  leg: Leg,
+) -> Bool {
+  reaches(latest, leg.from, leg.enters)
+    or any visit in queue.items() { visit.1 == leg.to and leg.leaves <= visit.0 }
 }
 
 fn is_later(a: (Moment, StationId), b: (Moment, StationId)) -> Bool { a > b }

@@ -3,7 +3,7 @@
 // again when a closure beside it ends or another train clears the track, so no night after the
 // train's arrival is ever waited out.
 import ./closures { RequestId }
-import ./corridor { Corridor, everywhere }
+import ./corridor { Corridor, everywhere, has_route }
 import ./routes { Leg, Railway, Trip, fits_track, is_open, never_leaves }
 import ./track { SectionId, StationId, Track }
 import ./traffic { Traffic, is_free_route, shuts_out }
@@ -27,14 +27,14 @@ pub fn fastest_route(
   while search.next_visit() is some((time, station)) {
     // The first makes any route that's found safe, and the second makes "no route" true.
     invariant search.trip == trip and search.is_sound(railway, in_force, traffic)
-    invariant search.misses_nothing(railway, in_force, traffic)
+    invariant search.misses_nothing(railway, in_force, traffic, corridor)
 
     if station == trip.destination { return search.trace_back(railway, in_force, traffic) }
     if corridor.has(station, time) { search.explore(railway, in_force, traffic, station, time) }
   }
 
   prove every legs: List<Leg> { not is_free_route(railway, in_force, traffic, trip, legs) } by {
-    no_route_is_left(railway, in_force, traffic, search, legs)
+    no_route_is_left(railway, in_force, traffic, corridor, search, legs)
   }
 
   none
@@ -105,10 +105,13 @@ spec fn Search.misses_nothing(
   railway: Railway,
   in_force: Set<RequestId>,
   traffic: Traffic,
+  corridor: Corridor,
 ) -> Bool {
   (if @time_at(@trip.destination) is some(time) { @is_queued(@trip.destination, time) })
     and every leg: Leg {
-      if is_usable(railway, in_force, traffic, @trip, leg) and @reaches(leg.from, leg.enters) {
+      if is_usable(railway, in_force, traffic, @trip, leg)
+          and @reaches(leg.from, leg.enters)
+          and corridor.has(leg.from, leg.enters) {
         @accounts_for(leg)
       }
     }
@@ -253,14 +256,16 @@ proof fn no_route_is_left(
   railway: Railway,
   in_force: Set<RequestId>,
   traffic: Traffic,
+  corridor: Corridor,
   search: Search,
   legs: [Leg],
 ) {
-  require search.misses_nothing(railway, in_force, traffic)
-  require search.queue.is_empty()
+  require search.misses_nothing(railway, in_force, traffic, corridor)
+  require search.queue.is_empty() and corridor.covers(railway.track, search.trip)
   claim not is_free_route(railway, in_force, traffic, search.trip, legs)
 
   if is_free_route(railway, in_force, traffic, search.trip, legs) {
+    has_route(corridor, railway, in_force, search.trip, legs, 0)
     prove every i in 0..legs.size { search.reaches(legs[i].to, legs[i].leaves) }
   }
 }

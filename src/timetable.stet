@@ -33,9 +33,21 @@ pub fn Train.stop_before(self, leg: Int) -> Stop? {
   Stop { station: @plan[leg].from, length, departs: @plan[leg].enters }
 }
 
+// The one train departs before the other, or at the same time and from an earlier row.
+pub spec fn goes_first(trains: [Train], one: Int, other: Int) -> Bool {
+  trains.get(one) is some(a)
+    and trains.get(other) is some(b)
+    and (a.trip.departs < b.trip.departs or (a.trip.departs == b.trip.departs and one < other))
+}
+
 // The trains' positions in order of departure, and of the file on a tie.
 pub fn by_departure(trains: [Train]) -> List<Int> {
-  List.filled_by(trains.size, i => i).sorted_by(i => trains[i].trip.departs)
+  claim every id: Int { result.has(id) == (0 <= id < trains.size) }
+  claim every turn, id in result {
+    every earlier in 0..turn { goes_first(trains, result[earlier], id) }
+  }
+
+  List.filled_by(trains.size, i => i).sorted_by(i => (trains[i].trip.departs, i))
 }
 
 type Minutes = Int where it >= 0

@@ -7,10 +7,14 @@ import ./track { SectionId }
 pub type TrainId = Int
 
 // One train may enter a section just as an oncoming one leaves it.
-pub fn clash(a: Leg, b: Leg, headway: Duration) -> Bool {
-  if a.section != b.section { return false }
-  if a.from != b.from { return a.enters < b.leaves and b.enters < a.leaves }
-  a.enters - b.enters < headway and b.enters - a.enters < headway
+pub spec fn clash(a: Leg, b: Leg, headway: Duration) -> Bool {
+  keep_apart = if a.from == b.from {
+    a.enters - b.enters >= headway or b.enters - a.enters >= headway
+  } else {
+    a.leaves <= b.enters or b.leaves <= a.enters
+  }
+
+  a.section == b.section and not keep_apart
 }
 
 pub spec fn runs_clash(a: [Leg], b: [Leg], headway: Duration) -> Bool {
@@ -20,6 +24,14 @@ pub spec fn runs_clash(a: [Leg], b: [Leg], headway: Duration) -> Bool {
 }
 
 pub data Hold { train: TrainId, leg: Leg }
+
+fn Hold.bars(self, leg: Leg, headway: Duration) -> Bool {
+  claim result == clash(leg, @leg, headway)
+
+  if leg.section != @leg.section { return false }
+  if leg.from != @leg.from { return leg.enters < @leg.leaves and @leg.enters < leg.leaves }
+  max(leg.enters, @leg.enters) - min(leg.enters, @leg.enters) < headway
+}
 
 // When a leg that clashes with this hold could start instead.
 pub fn Hold.clears_for(self, leg: Leg, headway: Duration) -> Moment {
@@ -60,9 +72,13 @@ fn Schedule.in_the_way(self, leg: Leg, headway: Duration) -> List<Hold> {
   reach = max(max(@longest, leg.leaves - leg.enters), headway)
   first = @holds.partition_point(hold => leg.enters - hold.leg.enters >= reach)
   var found = List<Hold>()
-  for hold in @holds[first..] {
+  for tried, hold in @holds[first..] {
+    invariant every other: Hold {
+      found.has(other) == (@holds[..first + tried].has(other) and clash(leg, other.leg, headway))
+    }
+
     if hold.leg.enters - leg.enters >= reach { break }
-    if clash(leg, hold.leg, headway) { found.push(hold) }
+    if hold.bars(leg, headway) { found.push(hold) }
   }
 
   found
@@ -75,9 +91,13 @@ pub type Traffic {
 }
   // The schedules have every leg of every run, and nothing else.
   claim every hold: Hold, section: SectionId {
-    (@by_section.get(section) is some(schedule) and schedule.holds.has(hold))
+    lists(@by_section, section, hold)
       == (hold.leg.section == section and @runs.get(hold.train) is some(run) and run.has(hold.leg))
   }
+
+spec fn lists(by_section: Map<SectionId, Schedule>, section: SectionId, hold: Hold) -> Bool {
+  by_section.get(section) is some(schedule) and schedule.holds.has(hold)
+}
 
 // No train holds any track yet.
 pub fn Traffic.new(headway: Duration) -> Traffic { Traffic { headway } }
@@ -90,7 +110,13 @@ pub fn Traffic.hold(edit self, train: TrainId, run: [Leg]) {
   claim @headway == old @headway and @runs.get(train) == run
   claim every other: TrainId { other == train or @runs.get(other) == (old @runs).get(other) }
 
-  for leg in run {
+  for done, leg in run {
+    invariant every hold: Hold, section: SectionId {
+      lists(@by_section, section, hold)
+        == (lists(old @by_section, section, hold)
+          or (hold.train == train and hold.leg.section == section and run[..done].has(hold.leg)))
+    }
+
     @by_section.get_or_insert(leg.section, Schedule {}).add(Hold { train, leg })
   }
 
@@ -102,7 +128,16 @@ pub fn Traffic.release(edit self, train: TrainId) {
   claim every other: TrainId { other == train or @runs.get(other) == (old @runs).get(other) }
 
   run = @runs.swap_remove(train) else return
-  for leg in run { @by_section[leg.section].remove(train) }
+  for done, leg in run {
+    invariant every hold: Hold, section: SectionId {
+      lists(@by_section, section, hold)
+        == (lists(old @by_section, section, hold)
+          and not (hold.train == train
+            and any cleared in run[..done] { cleared.section == section }))
+    }
+
+    @by_section[leg.section].remove(train)
+  }
 }
 
 // The holds that a train would clash with if it ran this leg.
@@ -116,6 +151,10 @@ pub fn Traffic.in_the_way(self, leg: Leg) -> List<Hold> {
 
   claim result.is_empty() == @is_free(leg)
 
+  prove every train, run in @runs {
+    every held in run { lists(@by_section, held.section, Hold { train, leg: held }) }
+  }
+
   schedule = @by_section.get(leg.section) else return []
   schedule.in_the_way(leg, @headway)
 }
@@ -124,6 +163,10 @@ pub spec fn Traffic.is_free(self, leg: Leg) -> Bool {
   every _, run in @runs {
     every held in run { not clash(leg, held, @headway) }
   }
+}
+
+pub spec fn Traffic.is_part_of(self, whole: Traffic) -> Bool {
+  @headway == whole.headway and every train, run in @runs { whole.runs.get(train) == run }
 }
 
 // One of these legs clashes with the run that this train holds.
