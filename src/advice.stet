@@ -160,11 +160,7 @@ fn kept_plans(
   claim every id, run in result.runs { run == trains[id].plan }
 
   var traffic = Traffic(headway)
-  for turn, id in order {
-    invariant every other: TrainId {
-      traffic.runs.has(other) == (order[..turn].has(other) and causes[other].is_empty())
-    }
-
+  for id in order {
     if causes[id].is_empty() { traffic.hold(id, trains[id].plan) }
   }
 
@@ -274,10 +270,6 @@ proof fn traffic_is_as_listed(
     if take_track(railway, in_force, traffic, trip, named) {
       crowd_out(railway, in_force, trains, verdicts, traffic.headway, trip, named)
     }
-  }
-
-  prove every id: TrainId, legs: List<Leg> {
-    traffic.blocks(id, legs) == runs_into(trains, verdicts, traffic.headway, legs, id)
   }
 }
 

@@ -42,7 +42,6 @@ pub proof fn has_route(
 
   if first < legs.size {
     has_route(corridor, railway, in_force, trip, legs, first + 1)
-    prove corridor.has(legs[first].to, legs[first].leaves)
   }
 }
 

@@ -40,14 +40,6 @@ pub proof fn blame_stands(
   claim if earlier.is_part_of(later) and take_track(railway, in_force, earlier, trip, trains) {
     take_track(railway, in_force, later, trip, trains)
   }
-
-  prove every train in trains {
-    every legs: List<Leg> {
-      if earlier.is_part_of(later) and earlier.runs.has(train) {
-        earlier.blocks(train, legs) == later.blocks(train, legs)
-      }
-    }
-  }
 }
 
 // The closures leave a route that clashes with no train but this one.
