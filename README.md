@@ -30,8 +30,30 @@ Each "Blocked" line is a *blocking set*: its requests strand the train, and woul
 them left out. Another request may block the train all the same, so "Freed by" lists the withdrawals
 that work even if everything else goes ahead.
 
-The exit code is 0 if every train can run, 1 if one is stranded, 2 for bad input, and 3 if the list
-couldn't be written.
+The exit code is 0 if every train can run, 1 if one is stranded or crowded out, 2 for bad input, and 3
+if the list couldn't be written.
+
+## Keeping clear of other trains
+By itself, the list sends each diverted train down the track as if that were empty. With `--headway N`,
+where N is from 1 to 60 minutes, a diversion never *clashes* with another train. Two trains clash on a
+section if they're on it at once in opposite directions, or enter it in the same direction less than N
+minutes apart. A station holds any number of trains.
+
+A train whose plan meets no closure keeps its track, and clashes between two such plans aren't
+reported. The others take turns in order of departure, and of the file on a tie. Each is diverted by
+a route that's still *free*, so it may wait, go round or drop a stop, and it isn't moved for a later train.
+If the closures leave it a route, but no free one, it's listed after the stranded trains:
+
+    CROWDED OUT Os 5001 (electric), 7.1.2027 22:00 from Kolín to Pardubice
+      Planned route closed by: V-101 (TO Kolín)
+      No free route arrives by 7.1.2027 22:55, 30 min late
+      Track taken by: R 890 (7.1.2027 21:50), R 892 (7.1.2027 22:30)
+
+With the closures, those trains alone leave it no free route, and wouldn't with any one of them left
+out. Other trains may be in its way all the same.
+
+"Stranded" still means that the closures alone leave no route. So **a withdrawal under "Freed by" gives
+the train a route, but perhaps not a free one.** Run the check again without that request to see.
 
 ## The files
 They're CSV in UTF-8, with a header, and commas, semicolons, tabs or bars. Dates are `7.1.2027` or `2027-01-07`,
@@ -51,11 +73,14 @@ and times are those on Czech clocks.
 | | `first_date`, `last_date` | A window *starts* on each date in this range. Leave `last_date` empty for one night. |
 | | `from`, `until` | The window. If `until` is the earlier, it's on the next day. A whole day is `00:00` to `24:00`. |
 
+Any name in the track file is a station, so **a misspelt station there makes a new one.** `Kolin` beside
+`Kolín` cuts the line with no complaint, and a train that could be diverted over it may be called stranded.
+
 ## What's proved
 The proofs start at the parsed rows of the three files, and end at the verdicts, before those are
 worded. Between those points they hold for any input, in any order.
 
-**Verdicts** (src/advice.stet)
+**Verdicts** (src/advice.stet), with or without a headway
 - A train that's diverted, or runs to plan, is never on a section during any night that a row asks
   for, and an electric one is never on unwired track.
 - A diversion joins up from origin to destination, doesn't start early, doesn't run through its
@@ -65,6 +90,14 @@ worded. Between those points they hold for any input, in any order.
 - A stranded train has at least one blocking set. Each set strands it, and no smaller part of the set does.
 - A train's blocking sets share no request, and the requests outside them can't strand it.
 - "Freed by" has exactly the requests whose withdrawal alone gives the train a route.
+
+**Other trains** (src/advice.stet, src/traffic.stet)
+- With a headway, no diversion clashes with another, or with a train that runs to plan. So a diverted
+  train never meets another head-on.
+- A train is crowded out only if there's a headway, its plan is closed, and the closures leave it a route.
+- Each train under "Track taken by" runs to plan, or was diverted at an earlier turn. Every route that
+  the closures leave clashes with one of them, so the train has no free route at its turn.
+- Leave out any one of those trains, and some route clashes with none of the rest.
 
 **Stops** (src/stops.stet)
 - "Stops dropped or cut short" has exactly the planned stops that the diversion's waits have no room
@@ -84,15 +117,23 @@ worded. Between those points they hold for any input, in any order.
 ## What's only tested
 - Parsing: that each row of a file is taken in, what its cells mean, glibc's dates and times, looking
   up names, which rows make up one request, and which sections and stops a `route` names.
-- That good input is accepted, and bad input refused.
+- That good input is accepted, and bad input refused, and that `--headway` is read as minutes.
 - Widening a window whose end is in the hour that the clocks skip.
 - Which of the safe diversions is chosen: that it keeps each stop that it can, is the fastest that
-  does, and stays on the planned tracks.
+  does, and stays on the planned tracks. With a headway, that it gives way only to trains that hold
+  track at its turn.
 - The wording and order of the printed list, that it shows every verdict, and the exit codes.
 - That a run finishes without a crash. Indexes and arithmetic are checked as it runs.
 
 A minute-by-minute model (src/week.tests) draws files with up to six trains, ranges of dates and both
-clock changes. The command is run on them, and each line that it prints is checked (src/audit.tests).
+clock changes, or with a headway and up to 39 trains, most of them on one night. The command is run on
+them, and each line that it prints is checked (src/audit.tests).
 The largest test has 3,000 stations, a year of 950 nightly requests, and 10,000 trains, of which half
 are disrupted. It takes about 5 seconds, or 9 with a row for each night. A train that has no way
 round is tried on each night until its deadline, which takes a second or two for a `max_delay` of 999999999.
+
+With a headway, the largest test takes about 4 seconds, even when 2,500 of its trains are crowded out.
+Gridlock is slower, since a train waits for those in its way one by one, and each one that might be to
+blame costs a search. 10,000 long runs in three nights, with 3,300 crowded out by about 19 trains each,
+took 30 seconds. 13,000 trains with no limit on their delay, all queuing for a line that's full for
+a year, took 80.
