@@ -1,7 +1,8 @@
 # Notes
 
 ## Open questions
-None.
+- A train that departs before 12:00 on 1.1.1000 belongs to the night of 31.12.999. `--night` refuses
+  that date, as the files do, so only a run without the option lists such a train. Is that acceptable?
 
 ## Rules that must always hold
 1. A diversion never has a train on a section while that section is closed.
@@ -16,6 +17,8 @@ None.
 9. A crowded-out train has a route past the closures, and really has no free one at its turn.
 10. The trains under "Track taken by" hold track at that turn, and their runs alone, with all the
     closures, leave no free route. Leave out any one of them, and there is one.
+11. Each train belongs to exactly one night, so the lists that `--night` gives leave out no disrupted
+    train between them, and repeat none.
 
 ## Other rules
 - A blocking set is judged with only its own requests in force. "Freed by" is judged with all the others.
@@ -30,7 +33,7 @@ None.
 - A plan is refused if it doesn't join up, puts an electric train on unwired track, ends where it
   starts, or could run past 29.12.9999.
 - A quoted cell may have several lines. If two of them could be whole rows, as between two ditto marks, it's refused.
-- The first mistake in any file stops the run, and no list is printed.
+- The first mistake in any file stops the run, whichever night its row is for, and no list is printed.
 - Names have to match exactly, apart from spaces around them and what can't be seen: the kind of space,
   a soft hyphen or the like, and how an accent is encoded.
 - Headers ignore case, and extra columns are ignored, but two columns may not share a name.
@@ -46,7 +49,7 @@ None.
   themselves. Sets that overlap those aren't listed.
 - Stranded trains come first, then crowded-out ones, then diverted ones, each in order of departure.
 - Trains compete for track only with `--headway N`, where N is a whole number of minutes from 1 to 60.
-  The first line then always counts the crowded-out trains, and any of them makes the exit code 1.
+  The first line then always counts the crowded-out trains, and any that's listed makes the exit code 1.
 - Two trains clash on a section if they're on it at once in opposite directions, or enter it in the
   same direction less than N minutes apart. One may enter in the minute that an oncoming one leaves.
 - A plan that meets no closure holds its track ahead of every diversion. Clashes between two such
@@ -56,3 +59,10 @@ None.
 - A train holds nothing of a plan that it doesn't keep, and no track at all if it gets no route.
 - "Track taken by" shows each train's planned departure, in order of that and then of the file. Two
   rows are two trains, even if they share a name. If several sets of trains qualify, any one is named.
+- A date's night runs from 12:00 on Czech clocks up to, but not including, 12:00 on the next day. A
+  train belongs to the night of its planned departure, however late it then leaves or arrives.
+- `--night DATE` lists that night's trains alone, and only they decide the exit code. The first line
+  counts them, and each request that closes any section for a minute or more of the night.
+- `--night` changes no train's verdict. Other nights' closures and trains are still in its way, so its
+  lines may name a request or a train that the first line doesn't count.
+- The date after `--night` is read as a cell of the files is, and a mistake in it is reported before any in them.
