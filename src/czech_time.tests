@@ -36,3 +36,14 @@ test "the readings of a skipped time are by the clocks before and after, at ever
     expect readings(time.date(wall), time.time_of_day(wall)) == (wall - after, wall - before)
   }
 }
+
+test "no change of the clocks skips or repeats noon" {
+  noon = calendar.read_time("12:00")
+  var change = Date { year: 1000, month: 1, day: 1 }.start_of_day()
+  while prague.zone.next_change(change) is some(next) {
+    change = next
+    for date in time.date(change - 24h).through(time.date(change + 24h)) {
+      expect prague.zone.to_moment(LocalTime { date, time: noon }) is :unique(_)
+    }
+  }
+}
