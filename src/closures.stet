@@ -94,6 +94,17 @@ pub fn Closures.all_requests(self) -> Set<RequestId> {
   all
 }
 
+// The requests that close any section at some time in this period.
+pub fn Closures.requests_during(self, period: Window) -> Set<RequestId> {
+  all = @all_requests()
+  var found = Set<RequestId>()
+  for section, _ in @by_section {
+    found.extend(@during(all, section, period).map(closure => closure.request))
+  }
+
+  found
+}
+
 data Row {
   request: Name,
   crew: Name,

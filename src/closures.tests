@@ -33,6 +33,23 @@ test "rows are one request only if they have the same name and the same crew" {
     == [[0, 1], [0]]
 }
 
+// From 12:00 on 7.1.2027 to 12:00 on the next day.
+fn requests_at_work(rows: Str) -> List<Int> {
+  period = Window { start: at("12:00"), end: at("12:00") + 24h }
+  read_rows(rows).requests_during(period).map(request => Int(request)).sorted()
+}
+
+test "a request is at work in a period if they share a minute, and not if they only touch" {
+  sharing = each("7.1.2027,,08:00,12:01", "8.1.2027,,11:59,15:00", "6.1.2027,,13:00,12:01")
+  touching = each("7.1.2027,,08:00,12:00", "8.1.2027,,12:00,15:00", "6.1.2027,,13:00,12:00")
+  expect requests_at_work("V0,x,ab,{touching}\nV1,x,ab,{sharing}\n") == [1]
+}
+
+test "a request is found once, however many of its rows and windows are in the period" {
+  endless = "1.1.1000,31.12.9999,00:00,24:00\n"
+  expect requests_at_work("V,x,ab,{endless}V,x,bc,{endless}V,y,dc,{endless}") == [0, 1]
+}
+
 test "a bad row is refused even if no train runs" {
   row = each(
     "V,x,zz,7.1.2027,,22:00,04:00",
