@@ -91,7 +91,8 @@ pub fn show_time(moment: Moment) -> Text {
   prague.zone.format(if is_repeated { "%H:%M %Z" } else { "%H:%M" }, moment)
 }
 
+// As in 7.1.2027.
+pub fn show_date(moment: Moment) -> Text { prague.zone.format("%-d.%-m.%Y", moment) }
+
 // As in 7.1.2027 23:10.
-pub fn show(moment: Moment) -> Text {
-  "{prague.zone.format("%-d.%-m.%Y", moment)} {show_time(moment)}"
-}
+pub fn show(moment: Moment) -> Text { "{show_date(moment)} {show_time(moment)}" }

@@ -32,6 +32,9 @@ pub fn each_row<Row: csv.Csv + Owned>(file: Str, handle: fn(Row) fails Mistake) 
   }
 }
 
+// What this text would be read as if it were in a cell.
+pub fn as_cell(text: Str) -> Text { as_seen(text).trim() }
+
 // Evens out what the file's author can't see, or one station could silently become two. Pasted
 // Czech text is full of no-break spaces and soft hyphens.
 fn as_seen(text: Str) -> Text {

@@ -1,10 +1,11 @@
-// closure-check [--headway N] TRACK TRAINS CLOSURES
+// closure-check [--headway N] [--night DATE] TRACK TRAINS CLOSURES
 import cli
 import io
 import system
 import ./advice
 import ./closures { Closures }
 import ./input { Mistake, mistake }
+import ./nights { Night }
 import ./report
 import ./routes { Railway }
 import ./timetable { Train }
@@ -18,10 +19,15 @@ data Options {
   trains: cli.File,    // CSV: train, traction, date, departs, from, route, max_delay
   closures: cli.File,  // CSV: request, crew, section, first_date, last_date, from, until
   headway: Headway?,   // keep diversions clear of other trains, and N minutes behind them
+  night: Text?,        // list only the trains that depart from noon on DATE to the next noon
 }
 
 Options is cli.Cli {
-  track as "TRACK", trains as "TRAINS", closures as "CLOSURES", headway as "--headway N"
+  track as "TRACK",
+  trains as "TRAINS",
+  closures as "CLOSURES",
+  headway as "--headway N",
+  night as "--night DATE"
 }
 
 table Outcome | exit_code: u8 {
@@ -49,16 +55,23 @@ fn give_up(outcome: Outcome, message: Str) -> u8 {
 
 fn main() -> u8 {
   options = cli.read<Options>("closure-check") catch e { return cli.report(e) }
+  night = options.night.map(text => Night.read(text)) catch e {
+    return give_up(:bad_input, "--night: {e.message}")
+  }
+
   (railway, trains) = read_inputs(options) catch e { return give_up(:bad_input, e.message) }
   headway = options.headway.map(minutes => minutes * 1m)
+
+  // Every train is judged, since one from another night may hold track in this one.
   verdicts = advice.advise(railway, trains, headway)
   io.write_stdout(
-    report.advisory(railway, trains, verdicts, has_headway: headway is not none)
+    report.advisory(railway, trains, verdicts, has_headway: headway is not none, night: night)
   ) catch e {
     return give_up(:output_lost, "the list is incomplete: {e}")
   }
 
-  outcome: Outcome = if verdicts.any(verdict => verdict is :stranded(_) | :crowded_out(_, _)) {
+  listed = nights.trains_of(night, trains)
+  outcome: Outcome = if listed.any(id => verdicts[id] is :stranded(_) | :crowded_out(_, _)) {
     :some_stuck
   } else {
     :all_run

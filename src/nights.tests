@@ -1,10 +1,7 @@
-import ./calendar
 import ./samples { train }
 
-fn night_of(date: Str) -> Night { Night { date: calendar.read_date(date) } }
-
 fn shown(date: Str) -> Text {
-  period = night_of(date).period()
+  period = Night.read(date).period()
   hours = (period.end - period.start) / 1h
   "{czech_time.show(period.start)} to {czech_time.show(period.end)}, {hours} hours"
 }
@@ -22,8 +19,8 @@ test "it's an hour shorter or longer when the clocks change" {
 }
 
 test "the calendar's last night follows the one before it" {
-  last = night_of("31.12.9999").period()
-  expect last.start == night_of("30.12.9999").period().end and last.end - last.start == 24h
+  last = Night.read("31.12.9999").period()
+  expect last.start == Night.read("30.12.9999").period().end and last.end - last.start == 24h
 }
 
 test "a train belongs to the night in which it departs, in whatever order the file is" {
@@ -31,9 +28,9 @@ test "a train belongs to the night in which it departs, in whatever order the fi
     "8.1.2027,12:00", "8.1.2027,11:59", "7.1.2027,11:59", "7.1.2027,12:00", "8.1.2027,11:59",
   ].map(departs => train("T,diesel,{departs},A,ab,0"))
 
-  expect trains_of(night_of("6.1.2027"), trains) == [2]
-  expect trains_of(night_of("7.1.2027"), trains) == [3, 1, 4]
-  expect trains_of(night_of("8.1.2027"), trains) == [0]
-  expect trains_of(night_of("9.1.2027"), trains).is_empty()
+  expect trains_of(Night.read("6.1.2027"), trains) == [2]
+  expect trains_of(Night.read("7.1.2027"), trains) == [3, 1, 4]
+  expect trains_of(Night.read("8.1.2027"), trains) == [0]
+  expect trains_of(Night.read("9.1.2027"), trains).is_empty()
   expect trains_of(none, trains) == [2, 3, 1, 4, 0]
 }

@@ -3,25 +3,28 @@ import printf
 import unicode
 import ./advice { Blockage, Verdict }
 import ./closures { Closures, RequestId }
-import ./czech_time { show, show_time }
+import ./czech_time { show, show_date, show_time }
 import ./diversions { Diversion }
+import ./nights { Night }
 import ./routes { Leg, Railway }
 import ./timetable { Train }
 import ./track { Track }
 import ./traffic { TrainId }
 
 // Lists the stranded trains, the crowded-out ones and the diverted ones, each in order of
-// departure.
+// departure. If there's a night, other nights' trains are left out.
 pub fn advisory(
   railway: Railway,
   trains: [Train],
   verdicts: [Verdict],
   has_headway: Bool = false,
+  night: Night? = none,
 ) -> Text {
   require trains.size == verdicts.size
 
+  listed = nights.trains_of(night, trains)
   var stranded = List<Text>(), crowded_out = List<Text>(), diverted = List<Text>()
-  for i in timetable.by_departure(trains) {
+  for i in listed {
     match verdicts[i] {
       :as_planned => {}
       :diverted(diversion, causes) =>
@@ -32,16 +35,27 @@ pub fn advisory(
     }
   }
 
-  requests = railway.closures.requests.size.with_noun("request", "requests")
-  as_planned = verdicts.count(verdict => verdict is :as_planned)
+  as_planned = listed.count(i => verdicts[i] is :as_planned)
   crowded_count = if has_headway { "{crowded_out.size.with_commas()} crowded out, " } else { "" }
   summary: List<Text> = [
-    "Advisory for {trains.size.with_noun("train", "trains")} and {requests}: "
+    "Advisory for {subject(railway.closures, listed.size, night)}: "
       + "{stranded.size.with_commas()} stranded, {crowded_count}{diverted.size.with_commas()} diverted, "
       + "{as_planned.with_commas()} as planned.\n",
   ]
 
   (summary + stranded + crowded_out + diverted).join("\n")
+}
+
+// As in "the night of 7.1.2027, 4 trains and 3 requests".
+fn subject(closures: Closures, train_count: Int, night: Night?) -> Text {
+  (when, request_count) = if night?.period() is some(period) {
+    ("the night of {show_date(period.start)}, ", closures.requests_during(period).size)
+  } else {
+    ("", closures.requests.size)
+  }
+
+  trains = train_count.with_noun("train", "trains")
+  "{when}{trains} and {request_count.with_noun("request", "requests")}"
 }
 
 // Names come from the crews' files, so they mustn't be able to forge a line or drive the terminal.
