@@ -36,6 +36,33 @@ pub fn check(week: Week, printed: Str) -> Int {
   if stranded.is_empty() and crowded_out == 0 { 0 } else { 1 }
 }
 
+// The paragraphs after the first line, one for each disrupted train.
+pub fn entries(printed: Str) -> List<Text> {
+  printed.split_text("\n\n").map(paragraph => "{paragraph.trim()}").split_off(1)
+}
+
+// Checks one night's list against the whole week's, which has been checked already. Returns the
+// exit code that goes with it.
+pub fn check_night(week: Week, whole: Str, night: Int, printed: Str) -> Int {
+  runs = week.runs.filter(run => week.season.night(run.start().1) == night)
+  listed = entries(whole).filter(entry => runs.any(run => entry.contains(heading(week, run))))
+  expect entries(printed) == listed
+
+  stranded = listed.count(entry => entry.starts_with("STRANDED"))
+  crowded_out = listed.count(entry => entry.starts_with("CROWDED OUT"))
+  diverted = listed.count(entry => entry.starts_with("DIVERTED"))
+  kept = runs.count(run => week.in_the_way(run).is_empty())
+  trains = runs.size.with_noun("train", "trains")
+  requests = week.requests.count(request => week.is_at_work(request, night))
+  summary = "Advisory for the night of {week.season.date(night)}, "
+    + "{trains} and {requests.with_noun("request", "requests")}: {stranded} stranded, "
+    + (if week.headway is none { "" } else { "{crowded_out} crowded out, " })
+    + "{diverted} diverted, {kept} as planned."
+  expect printed.split_text("\n\n").first()?.trim() == summary
+
+  if stranded + crowded_out == 0 { 0 } else { 1 }
+}
+
 fn planned_passages(run: Run) -> List<Passage> {
   run.steps.map(step => Passage {
     train: run.name,

@@ -4,7 +4,7 @@ import unicode
 import server/scenarios { CommandResult, run_command, start_command, write_file }
 import ./audit
 import ./samples { closures_header, trains_header }
-import ./week { Week }
+import ./week { Week, night_count, noon }
 
 const track_file: Str = embed "../example/track.csv"
 const trains_file: Str = embed "../example/trains.csv"
@@ -157,13 +157,16 @@ test "output that's lost has its own exit code" with scenarios {
   })
 }
 
+fn headway_option(week: Week) -> Text {
+  if week.headway is some(minutes) { "--headway {minutes}" } else { "" }
+}
+
 // Runs the command on a drawn week, checks all that it prints, and returns that.
 fn audited_list(week: Week) -> Text {
   write_file("track", week.track_csv())
   write_file("trains", week.trains_csv())
   write_file("closures", week.closures_csv)
-  option = if week.headway is some(minutes) { "--headway {minutes}" } else { "" }
-  outcome = run_command("{option} track trains closures")
+  outcome = run_command("{headway_option(week)} track trains closures")
   expect outcome.stderr == ""
   expect outcome.exit_code == audit.check(week, outcome.stdout)
   outcome.stdout
@@ -663,4 +666,33 @@ test "a mistake in another night's row still stops the run" with scenarios {
     outcome = run_night("7.1.2027")
     expect outcome.exit_code == 2 and outcome.stdout == "" and outcome.stderr.contains("KO-PCE/3")
   })
+}
+
+// Checks each night's list, and that together they have each entry of the week's list once.
+fn audit_nights(week: Week) {
+  whole = audited_list(week)
+  var entries = List<Text>()
+  for night in 0..night_count {
+    options = "{headway_option(week)} --night {week.season.date(night)}"
+    outcome = run_command("{options} track trains closures")
+    expect outcome.stderr == ""
+    expect outcome.exit_code == audit.check_night(week, whole, night, outcome.stdout)
+    entries.append(audit.entries(outcome.stdout))
+  }
+
+  expect entries.sorted() == audit.entries(whole).sorted()
+}
+
+test "each night's list is the model's, with trains around midnight or around noon" (seed: u32)
+    with scenarios {
+  set_time_limit(120s)
+  peak = each(0, noon)
+  with_example(() => audit_nights(Week.from_seed(seed, peak)))
+}
+
+test "with a headway, each night's list is the model's, though trains compete across noon" (
+  seed: u32,
+) with scenarios {
+  set_time_limit(120s)
+  with_example(() => audit_nights(Week.busy_from_seed(seed, noon)))
 }

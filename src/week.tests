@@ -4,6 +4,8 @@ import random
 
 const day = 24 * 60
 const day_count = 6
+pub const night_count = day_count - 1
+pub const noon = 12 * 60
 const station_count = 5
 
 // On the third day, the clocks move by `shift` minutes when they reach `changes_at`.
@@ -26,7 +28,10 @@ fn Season.meanings(self, wall: Int) -> List<Int> {
   if shown.is_empty() { either } else { shown }
 }
 
-fn Season.date(self, number: Int) -> Text { @dates.words().list()[number] }
+pub fn Season.date(self, number: Int) -> Text { @dates.words().list()[number] }
+
+// The number of the day on which the clocks last showed 12:00.
+pub fn Season.night(self, minute: Int) -> Int { (@wall(minute) - noon).floor_div(day) }
 
 fn clock(wall: Int) -> Text { "{(wall % day / 60).zero_pad(2)}:{(wall % 60).zero_pad(2)}" }
 
@@ -68,6 +73,7 @@ pub data Passage { train: Text, link: Int, from: Int, enters: Int }
 
 pub data Week {
   season: Season,
+  peak: Int,  // the time of day around which trains run and crews work
   links: List<Link> = [],
   runs: List<Run> = [],
   requests: List<Text> = [],            // in the order of the file
@@ -82,9 +88,9 @@ fn draw_minutes(edit rng: random.Rng, limit: Int) -> Int {
   5 * rng.below(limit / 5) + if rng.below(4) == 0 { 1 } else { 0 }
 }
 
-pub fn Week.from_seed(seed: u32) -> Week {
+pub fn Week.from_seed(seed: u32, peak: Int = 0) -> Week {
   var rng = random.new(seed)
-  var week = Week { season: Season.all[rng.below(Season.all.size)] }
+  var week = Week { season: Season.all[rng.below(Season.all.size)], peak }
   for _ in 0..5 + rng.below(6) { week.draw_link(edit rng) }
   for _ in 0..6 + rng.below(30) { week.draw_row(edit rng) }
   count = 1 + rng.below(6)
@@ -93,14 +99,14 @@ pub fn Week.from_seed(seed: u32) -> Week {
 }
 
 // The same week with a headway, and with enough trains on one night to get in one another's way.
-pub fn Week.busy_from_seed(seed: u32) -> Week {
-  var week = Week.from_seed(seed), rng = random.new(~seed)
+pub fn Week.busy_from_seed(seed: u32, peak: Int = 0) -> Week {
+  var week = Week.from_seed(seed, peak), rng = random.new(~seed)
   week.headway = rng.choice([1, 3, 5, 10, 15, 60])
   count = 15 + rng.below(25)
   while week.runs.size < count {
     before = week.runs.size
     week.draw_run(edit rng)
-    if week.runs[before..].any(run => (run.start().1 - 2 * day).abs() > 90) {
+    if week.runs[before..].any(run => (run.start().1 - 2 * day - peak).abs() > 90) {
       week.runs.truncate(before)
     }
   }
@@ -128,7 +134,7 @@ fn Week.draw_row(edit self, edit rng: random.Rng) {
   @requests.push_unique(request)
 
   is_whole_day = rng.below(12) == 0
-  from = if is_whole_day { 0 } else { (22 * 60 + draw_minutes(edit rng, 360)) % day }
+  from = if is_whole_day { 0 } else { (@peak + 22 * 60 + draw_minutes(edit rng, 360)) % day }
   until = from + if is_whole_day { day } else { 5 + draw_minutes(edit rng, 300) }
   hours = "{clock(from)},{if until == day { "24:00" } else { clock(until) }}"
 
@@ -157,7 +163,9 @@ fn Week.draw_run(edit self, edit rng: random.Rng) {
   is_slow = midnight <= 2 * day and rng.below(6) == 0
   is_electric = rng.below(2) == 0
   origin = rng.below(station_count)
-  var steps = List<Step>(), station = origin, now = midnight - 90 + draw_minutes(edit rng, 330)
+  var steps = List<Step>()
+  var station = origin
+  var now = midnight + @peak - 90 + draw_minutes(edit rng, 330)
   for _ in 0..1 + rng.below(5) {
     link = rng.choice(@links_from(station, is_electric)) else return
     stop = if steps.is_empty() {
@@ -192,6 +200,19 @@ pub fn Week.meets(self, request: Str, link: Int, enters: Int) -> Bool {
     max(work.start, enters) < min(work.end, enters + @links[link].minutes)
       and work.request == request
   })
+}
+
+// Whether the request has a crew on any link in some minute of this night.
+pub fn Week.is_at_work(self, request: Str, night: Int) -> Bool {
+  for _, works in @works {
+    for work in works.filter(work => work.request == request) {
+      for minute in work.start..work.end {
+        if @season.night(minute) == night { return true }
+      }
+    }
+  }
+
+  false
 }
 
 // Whether a run that starts then shares a minute with an oncoming train, or is too close to one
