@@ -96,6 +96,15 @@ pub fn Closures.all_requests(self) -> Set<RequestId> {
 
 // The requests that close any section at some time in this period.
 pub fn Closures.requests_during(self, period: Window) -> Set<RequestId> {
+  claim every request: RequestId {
+    result.has(request) == any section: SectionId, closure: Closure {
+      @is_booked(section, closure)
+        and closure.request == request
+        and closure.window.start < period.end
+        and period.start < closure.window.end
+    }
+  }
+
   all = @all_requests()
   var found = Set<RequestId>()
   for section, _ in @by_section {

@@ -41,6 +41,9 @@ pub spec fn shows(moment: Moment, date: Date, clock: TimeOfDay) -> Bool {
   prague.zone.shows(moment, LocalTime { date, time: clock })
 }
 
+// The moment at which UTC shows what Czech clocks show at this one.
+pub fn wall_time(moment: Moment) -> Moment { moment + prague.zone.offset_at(moment).seconds * 1s }
+
 // The earliest and the latest moment that a clock time may mean. They differ only in the hour
 // that's repeated in autumn, or skipped in spring.
 pub fn readings(date: Date, clock: TimeOfDay) -> (Moment, Moment) {

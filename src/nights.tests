@@ -18,9 +18,19 @@ test "it's an hour shorter or longer when the clocks change" {
   expect shown("30.10.2027") == "30.10.2027 12:00 to 31.10.2027 12:00, 25 hours"
 }
 
-test "the calendar's last night follows the one before it" {
+test "the calendar's last night follows the one before it, and is no shorter" {
   last = Night.read("31.12.9999").period()
-  expect last.start == Night.read("30.12.9999").period().end and last.end - last.start == 24h
+  expect last.start == Night.read("30.12.9999").period().end and last.end - last.start >= 24h
+}
+
+test "a night's period has just the moments that are in that night" {
+  first = Night.read(each("1.1.1000", "1.1.1891", "1.1.1916", "1.1.2027", "1.1.9998")).date
+  for date in first.through(Date { ..first, month: 12, day: 31 }) {
+    night = Night { date }
+    period = night.period()
+    expect Night.at(period.start) == night and Night.at(period.end - 1s) == night
+    expect Night.at(period.start - 1s) != night and Night.at(period.end) != night
+  }
 }
 
 test "a train belongs to the night in which it departs, in whatever order the file is" {

@@ -27,6 +27,8 @@ pub fn Hours.read(from: Str, until: Str) -> Hours {
   hours
 }
 
+pub fn Hours.whole_day_from(start: TimeOfDay) -> Hours { Hours { from: start, until: start } }
+
 fn Hours.ends_next_day(self) -> Bool { @until.ms_since_midnight() <= @from.ms_since_midnight() }
 
 // Whatever the clocks do, a window lies between these two, counted from its date's start in UTC.
