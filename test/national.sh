@@ -49,6 +49,13 @@ summary="Advisory for 10,000 trains and 950 requests: 2,500 stranded, 2,500 dive
 [ "$(grep -c '^  Blocked together by: early\([0-9]*\) (crew), late\1 (crew)$' out)" = 2500 ]
 [ "$(grep -c '^  Arrives .*, 10 min late$' out)" = 2500 ]
 
+# One night has one train on each line, each with the same lines as in the year's list.
+timeout $((3 * seconds + 10)) "$PROGRAM" --night 1.1.2027 track.csv trains.csv closures.csv > out ||
+  [ $? = 1 ]
+counts="50 trains and 950 requests: 25 stranded, 0 diverted, 25 as planned"
+[ "$(head -n 1 out)" = "Advisory for the night of 1.1.2027, $counts." ]
+[ "$(tail -n +3 out)" = "$(awk -v RS= -v ORS='\n\n' '/\), 1\.1\.2027 22:00 from/' by_range)" ]
+
 # A diesel goes round by the next line, five minutes behind that line's own train. It has to wait
 # for a longer headway, and with one of an hour it's crowded out. Stranded trains stay as they were.
 with_headway() {
