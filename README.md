@@ -33,6 +33,24 @@ that work even if everything else goes ahead.
 The exit code is 0 if every train can run, 1 if one is stranded or crowded out, 2 for bad input, and 3
 if the list couldn't be written.
 
+## One night at a time
+`--night DATE` lists only the trains that are planned to depart from 12:00 on that date up to, but not
+including, 12:00 on the next, by Czech clocks. The date is written as in the files.
+
+    tmp/main --night 7.1.2027 example/track.csv example/trains.csv example/closures.csv
+
+The first line then counts that night's trains, and the requests that close a section for at least a
+minute of it:
+
+    Advisory for the night of 7.1.2027, 4 trains and 3 requests: 1 stranded, 2 diverted, 1 as planned.
+
+The exit code is 1 only if one of that night's trains is stranded or crowded out. A night with no
+trains gets the first line alone. A mistake in any row still stops the run.
+
+Each train is listed just as it is without the option. Other nights' closures are still in its way,
+and with `--headway` so are their trains, so its lines may name one that the first line doesn't count.
+All the trains are still judged, so a run takes about as long as one for the whole list.
+
 ## Keeping clear of other trains
 By itself, the list sends each diverted train down the track as if that were empty. With `--headway N`,
 where N is from 1 to 60 minutes, a diversion never *clashes* with another train. Two trains clash on a
@@ -108,26 +126,35 @@ worded. Between those points they hold for any input, in any order.
 - A train's plan joins up and fits the track. Its trip has the plan's ends and departure, and its
   deadline is the planned arrival plus `max_delay`. Its name, traction, origin and departure are its row's.
 
-**Nights** (src/closures.stet, src/windows.stet)
+**Closures** (src/closures.stet, src/windows.stet)
 - A run over a section is checked against every night that a row asks for there, and no night is made up.
 - A window starts when Czech clocks first show `from` on its date, and ends when they last show
   `until`, on the next day unless `until` is the later time. This leaves out a time that the clocks
   skip, and the years from 9998 on. It trusts the built-in time zone data.
 
+**One night's list** (src/nights.stet, src/closures.stet)
+- Each train is picked for exactly one night, and only once. That's the night of the date that Czech
+  clocks show as it departs, or of the day before if they show a time before 12:00.
+- The requests that are found for a stretch of time are exactly those that close a section during it.
+
 ## What's only tested
 - Parsing: that each row of a file is taken in, what its cells mean, glibc's dates and times, looking
   up names, which rows make up one request, and which sections and stops a `route` names.
-- That good input is accepted, and bad input refused, and that `--headway` is read as minutes.
+- That good input is accepted, and bad input refused, and that `--headway` is read as minutes, and
+  `--night` as a date.
 - Widening a window whose end is in the hour that the clocks skip.
 - Which of the safe diversions is chosen: that it keeps each stop that it can, is the fastest that
   does, and stays on the planned tracks. With a headway, that it gives way only to trains that hold
   track at its turn.
+- With `--night`, that the list and the exit code go by the trains that were picked, and that the
+  requests are counted from noon to noon.
 - The wording and order of the printed list, that it shows every verdict, and the exit codes.
 - That a run finishes without a crash. Indexes and arithmetic are checked as it runs.
 
 A minute-by-minute model (src/week.tests) draws files with up to six trains, ranges of dates and both
 clock changes, or with a headway and up to 39 trains, most of them on one night. The command is run on
-them, and each line that it prints is checked (src/audit.tests).
+them, and each line that it prints is checked (src/audit.tests). So is each night's list, with trains
+around midnight or around noon, and that those lists add up to the whole one.
 The largest test has 3,000 stations, a year of 950 nightly requests, and 10,000 trains, of which half
 are disrupted. It takes about 5 seconds, or 9 with a row for each night. A train that has no way
 round is tried on each night until its deadline, which takes a second or two for a `max_delay` of 999999999.
