@@ -95,12 +95,12 @@ Any name in the track file is a station, so **a misspelt station there makes a n
 `Kolín` cuts the line with no complaint, and a train that could be diverted over it may be called stranded.
 
 ## What's proved
-The proofs start at the parsed rows of the three files, and end at the verdicts, before those are
-worded. Between those points they hold for any input, in any order.
+These rules hold for any track, trains and closures, as the program has read them. Reading the files
+and printing the list are only tested, so **the proofs don't protect a closure whose row is lost or misread.**
 
 **Verdicts** (src/advice.stet), with or without a headway
-- A train that's diverted, or runs to plan, is never on a section during any night that a row asks
-  for, and an electric one is never on unwired track.
+- A train that's diverted, or runs to plan, is never on a section while it's closed, and an electric
+  one is never on unwired track.
 - A diversion joins up from origin to destination, doesn't start early, doesn't run through its
   destination, and arrives within the allowed delay.
 - A train runs to plan if its plan meets no closure, and is stranded only if no route exists.
@@ -118,36 +118,37 @@ worded. Between those points they hold for any input, in any order.
 - Leave out any one of those trains, and some route clashes with none of the rest.
 
 **Stops** (src/stops.stet)
-- "Stops dropped or cut short" has exactly the planned stops that the diversion's waits have no room
-  for, taken in turn. At a planned stop that isn't listed, the train stands for the full time and
-  doesn't leave early.
+- "Stops dropped or cut short" has exactly the stops that the diversion doesn't make, in the planned
+  order. To make a stop, the train has to stand there for the full time, and not leave early.
 
 **Trains** (src/timetable.stet)
-- A train's plan joins up and fits the track. Its trip has the plan's ends and departure, and its
-  deadline is the planned arrival plus `max_delay`. Its name, traction, origin and departure are its row's.
+- An accepted plan joins up, takes each section's running time, and keeps an electric train on wired track.
+- A train is judged by the traction, origin and departure that were read from its row. It has to reach
+  its plan's last station by the planned arrival plus `max_delay`.
 
 **Closures** (src/closures.stet, src/windows.stet)
-- A run over a section is checked against every night that a row asks for there, and no night is made up.
+- A row closes its section for one window on each date from `first_date` to `last_date`, and at no other time.
 - A window starts when Czech clocks first show `from` on its date, and ends when they last show
-  `until`, on the next day unless `until` is the later time. This leaves out a time that the clocks
-  skip, and the years from 9998 on. It trusts the built-in time zone data.
+  `until`, on the next day unless `until` is the later time. That isn't proved of a time that the
+  clocks skip in spring, or of the years from 9998 on. The built-in time zone data is taken on trust.
 
 **One night's list** (src/nights.stet, src/closures.stet)
 - Each train is picked for exactly one night, and only once. That's the night of the date that Czech
   clocks show as it departs, or of the day before if they show a time before 12:00.
-- The requests that are found for a stretch of time are exactly those that close a section during it.
+- A night's requests are exactly those that close a section between its start and its end. That both
+  are at noon is only tested.
 
 ## What's only tested
-- Parsing: that each row of a file is taken in, what its cells mean, glibc's dates and times, looking
-  up names, which rows make up one request, and which sections and stops a `route` names.
+- Reading the files: that each row is taken in, and what its cells mean. That includes a section's ends,
+  running time and wires, a closure's section, dates and hours, a departure's time on Czech clocks, the
+  sections and stops in a `route`, which names match, and which rows make up one request.
 - That good input is accepted, and bad input refused, and that `--headway` is read as minutes, and
   `--night` as a date.
-- Widening a window whose end is in the hour that the clocks skip.
+- Widening a window that starts or ends in the hour that the clocks skip.
 - Which of the safe diversions is chosen: that it keeps each stop that it can, is the fastest that
   does, and stays on the planned tracks. With a headway, that it gives way only to trains that hold
   track at its turn.
-- With `--night`, that the list and the exit code go by the trains that were picked, and that the
-  requests are counted from noon to noon.
+- With `--night`, that the list and the exit code go by that night's trains and requests.
 - The wording and order of the printed list, that it shows every verdict, and the exit codes.
 - That a run finishes without a crash. Indexes and arithmetic are checked as it runs.
 
