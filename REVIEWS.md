@@ -61,3 +61,89 @@ Each of these was seen, and breaks no written rule.
   file pasted twice, pipes, a link to the program, a missing main.foreign, and a full or closed output.
 - Huge, signed and fractional numbers, dates that don't exist, the calendar's two ends, a zero byte and
   5 MB of spaces in a date, and a window that starts in the skipped hour.
+
+## 8.1.2027, a second review, at c7bdd1c
+The code is the same as above, so bugs 1 to 3 are still open, and the numbers go on from there.
+
+### Bugs, worst first
+**4. A train that only has to wait is sent off its open plan for no gain, and crowds out another.** Use the
+example's track and `--headway 5`, with these rows under the usual headers.
+
+    Nex 1,electric,9.1.2027,00:30,Praha,PHA-VO VO-HK HK-PCE PCE-CT,150
+    Os 2,electric,9.1.2027,00:35,Pardubice,KO-PCE/1 PHA-KO,5
+
+    V-1,TO,PCE-CT,9.1.2027,,01:00,04:00
+    V-2,TO,KO-PCE/1,8.1.2027,,22:00,04:00
+
+- Right: Nex 1 follows its plan, waits at Pardubice, and arrives at 04:40. Os 2 is on time over KO-PCE/2,
+  and the exit code is 0. README.md says that the diversion chosen is the fastest that keeps its stops,
+  "and stays on the planned tracks". No route arrives before 04:40.
+- Seen: Nex 1 is sent through Kolín, only to wait longer at Pardubice, and arrives at 04:40 all the same.
+  Os 2 is `CROWDED OUT` by it, and the exit code is 1. Nex 1 leaves its plan without a headway too.
+- NOTES.md's "fastest way" could be read to allow that, but the plan loses even an exact tie. Take the
+  sections A-X, X-B, A-Y, Y-B and B-C, in that order, each of 10 minutes, and close B-C from 22:00 to 22:30.
+  A train at 22:00 with the route `A-Y Y-B B-C` and a `max_delay` of 60 is sent through X.
+
+**5. One train with no limit on its delay takes two minutes, even if it arrives on time.** README.md gives
+"a second or two for a `max_delay` of 999999999", and that only for a train with no way round. In both
+cases the train is a diesel on 7.1.2027 at 22:00, and each closure is `1.1.2027,31.12.9999,00:00,24:00`.
+
+- Take the track of test/national.sh. The train runs all of line 25, with `+1` at each station. One
+  request closes line25.10 to line25.20, and both links at each of the stations 25.11 to 25.20. It took
+  **119 s** to say `on time`, with ten stops dropped. A `max_delay` of 30 gave the same diversion at once.
+- Take one line of 20 sections of 5 minutes, each closed by a request of its own. The train runs its length
+  with no stops. It took **106 s** to say `STRANDED`, against 0.9 s if the 20 rows are one request.
+
+**6. A national year of stopping trains takes minutes with `--headway` too.** The ticket for that option
+(5734a25) says that such a year "should still take seconds". README.md gives about 4, and more only for gridlock.
+
+- Take bug 3's first set of files, with 18,250 trains. `--headway 5` took **101 s** with no `--night`, though
+  no train is crowded out. With `--night 2.2.2027` as well, it took 112 s. So skipping the other nights
+  when there's no headway would mend bug 3, and leave this.
+- test/national.sh's own 10,000 trains took 42 s with no option at all, and not 5, once they had `+1` at
+  each station.
+
+**7. Good CSV files are refused, for mistakes that they don't have.** NOTES.md says that extra columns are
+ignored, and that a quoted cell may have several lines. Each file below should be read, and gets exit code 2.
+
+- These closures get `the header has no column "request"`. They're read if the last column is named `note`,
+  or if the note is on one line.
+
+      request;crew;section;first_date;last_date;from;until;note, contact
+      V-101;TO Kolín;KO-PCE/1;4.1.2027;8.1.2027;22:00;04:30;"rails, sleepers
+      Novák, 602111222"
+
+- Give the example's track this header, whose sixth name is wrapped as in a spreadsheet, and five more empty
+  cells in each row. It gets `line 1: a quote on this line hides the row below it`, though neither line
+  could be a row of ten cells. It's read if the column `note` is left out.
+
+      section,from,to,minutes,wired,"length
+      (km)",speed,line,owner,note
+
+### For the owner to decide
+Each of these was seen, and breaks no written rule. The first two send a train onto closed track, with
+exit code 0.
+- A closure from Friday night right through to Monday morning, written `8.1.2027,11.1.2027,22:00,04:00`,
+  is read as four nights. A train on that section on Saturday at 10:00 is "as planned". Likewise, one night
+  written with its morning's date, `7.1.2027,8.1.2027,22:00,04:00`, is two, and strands a train on the second.
+- A single line that's listed once for each direction, as PCE-CT and CT-PCE, is a double line. When PCE-CT
+  is closed, a train is diverted over CT-PCE, "on time".
+- A train whose plan runs through its last station, and comes back to it, ends its diversion the first time
+  it gets there. One for Hradec Králové and back to Pardubice was "40 min early", and dropped Hradec
+  Králové, with that line open and two hours in hand.
+- `Praha-Libeň` with a no-break hyphen (U+2011) looks the same, but is a new station, and stranded a train.
+- If a crew writes `-||-` for "ditto" under `request` and `crew`, those rows are a separate request of that name.
+- These are refused: `Yes` and `Electric`, a row of empty cells as a spreadsheet leaves, a first line of
+  `sep=,`, and a tab after each comma. The last gets `the header has no column "request"`.
+
+### Tried, with nothing wrong
+- 300 random networks of 40 stations, each with up to 60 trains, in years from 1916 to 9990. No verdict,
+  arrival, dropped stop or withdrawal changed when the rows were shuffled, or a range was written night by
+  night, and twice. A headway stranded the same trains. Running again without a request agreed with "Freed by".
+- 3,000 copies of the example's files from another CSV writer, with each separator, shuffled columns, and
+  extra ones full of quotes, separators and line breaks. Each gave the example's list, apart from 90 that were
+  refused as in bug 7.
+- Two weeks of short mixed trains on the national track, 112,000 in all, took under 3 s, with or without
+  a headway. So did a train that's blocked by 1,000 daily requests, and 91,250 closure rows on one core.
+- The largest numbers as a running time, with a headway too, and as a stop or a delay. The example in 1890
+  and in 9999, misspelt options, a folder for a file, and closed standard input and error.
