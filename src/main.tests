@@ -91,6 +91,39 @@ test "two ditto marks don't hide the request between them" with scenarios {
   })
 }
 
+fn open_quote_complaint(line: Int) -> CommandResult {
+  rule = "a quoted cell must end on the line where it starts"
+  CommandResult { exit_code: 2, stderr: "closure-check: closures: line {line}: {rule}\n" }
+}
+
+const noted_header = "request,crew,section,first_date,last_date,from,until,note\n"
+
+test "two ditto marks don't hide a request whose row is a cell short" with scenarios {
+  rows = """
+    V-101,TO Kolín,KO-PCE/1,4.1.2027,8.1.2027,22:00,04:30,rails
+    V-207,",KO-PCE/2,7.1.2027,,23:30,04:00
+    V-315,",VO-HK,7.1.2027,10.1.2027,23:00,05:00,sleepers
+    """
+
+  with_example(() => {
+    write_file("closures", noted_header + rows)
+    expect run_check() == open_quote_complaint(3)
+  })
+}
+
+test "a note may have quotes and commas, but not a second line" with scenarios {
+  rows = [
+    `V-101,"TO Kolín",KO-PCE/1,4.1.2027,8.1.2027,22:00,04:30,"rails, ""UIC 60"""`,
+    `V-207,OTV Pardubice,KO-PCE/2,7.1.2027,,23:30,04:00,"wires`,
+    `and masts"`,
+  ]
+
+  with_example(() => {
+    write_file("closures", noted_header + rows.join("\n"))
+    expect run_check() == open_quote_complaint(3)
+  })
+}
+
 test "a quote in the header doesn't hide the requests below it" with scenarios {
   notes = [`"note`, "", "", `gauge 56"`, ""]
   rows = closures_file.lines()
