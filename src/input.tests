@@ -37,6 +37,44 @@ test "a file is refused, or else each line that was typed is a row" (lines: List
   expect rows.size == lines.size
 }
 
+// Tries every length of line up to five cells, with a ditto mark in each place.
+fn line_with_ditto(separator: Str) -> Text {
+  var cells = List.filled(each(1..=5), "x")
+  place = each(0..cells.size)
+  cells[place] = `"`
+  cells.join(separator)
+}
+
+test "no two lines become one row, whatever their lengths and wherever their ditto marks" {
+  separator = each(",", ";")
+  header = ["a", "b", "c", "note"].join(separator)
+  lines = [line_with_ditto(separator), line_with_ditto(separator)]
+  expect complaint("{header}\n{lines.join(each("\n", "\r\n", "\r", "\n\n"))}\n") != "accepted"
+}
+
+test "a cell that runs past its line is refused there, in any row or column" {
+  separator = each(",", ";", "\t", "|")
+  ending = each("\n", "\r\n")
+  var grid = [["a", "b", "c", "note, if any"], ["1", "2", "3", ""], ["4", "5", `"6"`, ""]]
+  row = each(0..3)
+  grid[row][each(0..4)] =
+    each("\"x, y\nz, w\"", "\"x\r\n\"", "\"x\ry\"", "\"\n\n\"", "\"x\"\"\ny\"z", "\"x", "\"")
+
+  text = ending + grid.map(cells => cells.join(separator)).join(ending) + each("", ending)
+  message = "line {row + 2}: a quoted cell must end on the line where it starts"
+  expect complaint(text) == message
+}
+
+fn complaint(text: Str) -> Text {
+  _ = rows_of(text) catch e { return e.message }
+  "accepted"
+}
+
+test "a mistake above such a cell is the one that's reported" {
+  above = each("a,b\n", "a,b,c\n1,2\n", "a,b,c\n1,2,56\"\n")
+  expect complaint("{above}1,2,\"x\ny\"\n") == complaint(above) and complaint(above) != "accepted"
+}
+
 test "a note may have several lines, and commas in them" {
   expect rows_of("a,b,c,note\n1,2,3,\"one, two, three, four,\n\nand five\"\n4,5,6,\n").size == 2
 }
