@@ -1,8 +1,7 @@
 # Notes
 
 ## Open questions
-- A train that departs before 12:00 on 1.1.1000 belongs to the night of 31.12.999. `--night` refuses
-  that date, as the files do, so only a run without the option lists such a train. Is that acceptable?
+None.
 
 ## Rules that must always hold
 1. A diversion never has a train on a section while that section is closed.
@@ -19,6 +18,7 @@
     closures, leave no free route. Leave out any one of them, and there is one.
 11. Each train belongs to exactly one night, so the lists that `--night` gives leave out no disrupted
     train between them, and repeat none.
+12. Every line below a header, unless blank, is read as a row of its own, or the run is refused.
 
 ## Other rules
 - A blocking set is judged with only its own requests in force. "Freed by" is judged with all the others.
@@ -32,7 +32,7 @@
 - These are refused as doubtful: a year of under four digits, a time such as `22:3`, and a window with equal ends.
 - A plan is refused if it doesn't join up, puts an electric train on unwired track, ends where it
   starts, or could run past 29.12.9999.
-- A quoted cell may have several lines. If two of them could be whole rows, as between two ditto marks, it's refused.
+- A CR with no LF after it is refused, even in a quoted cell, where it counts as the end of a line.
 - The first mistake in any file stops the run, whichever night its row is for, and no list is printed.
 - Names have to match exactly, apart from spaces around them and what can't be seen: the kind of space,
   a soft hyphen or the like, and how an accent is encoded.
@@ -66,3 +66,5 @@
 - `--night` changes no train's verdict. Other nights' closures and trains are still in its way, so its
   lines may name a request or a train that the first line doesn't count.
 - The date after `--night` is read as a cell of the files is, and a mistake in it is reported before any in them.
+- A train that departs before 12:00 on 1.1.1000 belongs to the night of 31.12.999. `--night` refuses
+  that date, so only a run without the option lists such a train.

@@ -77,6 +77,10 @@ the train a route, but perhaps not a free one.** Run the check again without tha
 They're CSV in UTF-8, with a header, and commas, semicolons, tabs or bars. Dates are `7.1.2027` or `2027-01-07`,
 and times are those on Czech clocks.
 
+Each line that isn't blank is one row. **A quoted cell must end on the line where it starts,** in every
+file and column, and in headers too, since a note of several lines can't be told from rows between two
+ditto marks. Otherwise the run stops with exit code 2, and gives that line's number.
+
 | File | Columns | Meaning |
 |-|-|-|
 | Track | `section` | A name with no spaces. It's one track, run either way, so a double line has two rows. |

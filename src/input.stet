@@ -7,25 +7,44 @@ pub data Mistake { message: Text }
 
 pub fn mistake(take message: Text) -> Mistake { Mistake { message } }
 
-// Passes each row of a CSV file to `handle`, and adds the line's number to any mistake. Czech
-// spreadsheets separate cells with semicolons, so the separator is worked out from the file.
+// Passes each row of a CSV file to `handle`, and adds the line's number to any mistake.
 pub fn each_row<Row: csv.Csv + Owned>(file: Str, handle: fn(Row) fails Mistake) {
   text = as_seen(file)
+  lines = text.lines()
+
+  // To CSV, all that lies between two ditto marks is one cell, so the reader never gets to see a
+  // line that ends inside quotes. A mistake above that line is still reported first.
+  open = lines.find_where(ends_inside_quotes) else return read_rows<Row>(text, handle)
+  above = lines[..open].join("\n")
+  if not above.is_blank() { read_rows<Row>(above, handle) }
+  fail mistake("line {open + 1}: a quoted cell must end on the line where it starts")
+}
+
+const separators: List<csv.Separator> = [',', ';', '\t', '|']
+
+// An open quote spoils the guess at the separator, so each is tried. A CR alone ends the line too,
+// as it does in an editor.
+fn ends_inside_quotes(line: Str) -> Bool {
+  line.has('"') and separators.any(separator => {
+    _ = csv.rows(line.cut('\r').0, separator) catch e { return e.kind is :unclosed_quote }
+    false
+  })
+}
+
+// Czech spreadsheets separate cells with semicolons, so the separator is worked out from the text.
+fn read_rows<Row: csv.Csv + Owned>(text: Str, handle: fn(Row) fails Mistake) {
   separator = csv.guess_separator(text)
   var reader = csv.named_reader(text, separator) catch e { fail mistake("{e}") }
-  columns = csv.column_names<Row>()
-  refuse_hidden_rows(reader.names, separator, columns.size, reader.line)
 
   // An empty or unrelated file must not pass for a list with nothing in it.
   reader.rename_columns(name => name.trim().lower_ascii()) catch e { fail mistake("{e}") }
-  for column in columns {
+  for column in csv.column_names<Row>() {
     if not reader.names.has(column) { fail mistake("the header has no column \"{column}\"") }
   }
 
   loop {
     has_row = reader.next() catch e { fail mistake("{e}") }
     if not has_row { return }
-    refuse_hidden_rows(reader.row, separator, reader.names.size, reader.line)
 
     row = reader.decode<Row>(csv.RecordOptions { trim_cells: true }) catch e { fail mistake("{e}") }
     handle(row) catch e { fail mistake("line {reader.line}: {e.message}") }
@@ -48,15 +67,6 @@ fn as_seen(text: Str) -> Text {
   }
 
   unicode.nfc(plain)
-}
-
-// To CSV, all that lies between two ditto marks is one quoted cell. It differs from a note of
-// several lines in that the lines have enough cells to be rows of their own.
-fn refuse_hidden_rows(cells: [Text], separator: csv.Separator, row_size: Int, line_number: Int) {
-  lines = cells.join("{Char(separator)}").lines()
-  if lines.count(line => line.split(separator).count() >= row_size) > 1 {
-    fail mistake("line {line_number}: a quote on this line hides the row below it")
-  }
 }
 
 pub type Name = Text where not it.is_empty(), "can't be blank"

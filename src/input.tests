@@ -55,7 +55,8 @@ test "no two lines become one row, whatever their lengths and wherever their dit
 test "a cell that runs past its line is refused there, in any row or column" {
   separator = each(",", ";", "\t", "|")
   ending = each("\n", "\r\n")
-  var grid = [["a", "b", "c", "note, if any"], ["1", "2", "3", ""], ["4", "5", `"6"`, ""]]
+  note = if separator == "," { "note; if any" } else { "note, if any" }
+  var grid = [["a", "b", "c", note], ["1", "2", "3", ""], [`"4"`, "5", "6", ""]]
   row = each(0..3)
   grid[row][each(0..4)] =
     each("\"x, y\nz, w\"", "\"x\r\n\"", "\"x\ry\"", "\"\n\n\"", "\"x\"\"\ny\"z", "\"x", "\"")
@@ -73,14 +74,6 @@ fn complaint(text: Str) -> Text {
 test "a mistake above such a cell is the one that's reported" {
   above = each("a,b\n", "a,b,c\n1,2\n", "a,b,c\n1,2,56\"\n")
   expect complaint("{above}1,2,\"x\ny\"\n") == complaint(above) and complaint(above) != "accepted"
-}
-
-test "a note may have several lines, and commas in them" {
-  expect rows_of("a,b,c,note\n1,2,3,\"one, two, three, four,\n\nand five\"\n4,5,6,\n").size == 2
-}
-
-test "an extra column's name may have several lines" {
-  expect rows_of("a,b,c,\"note,\nif any\"\n1,2,3,\n").size == 1
 }
 
 test "an extra column's name may have the other separator in it" {

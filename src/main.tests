@@ -81,19 +81,16 @@ test "bad input gives no advice, and says where the mistake is" with scenarios {
   })
 }
 
-test "two ditto marks don't hide the request between them" with scenarios {
-  with_example(() => {
-    write_file("closures", closures_file.replace("OTV Pardubice", "\"").replace("TO Chlumec", "\""))
-    expect run_check() == CommandResult {
-      exit_code: 2,
-      stderr: "closure-check: closures: line 3: a quote on this line hides the row below it\n",
-    }
-  })
-}
-
 fn open_quote_complaint(line: Int) -> CommandResult {
   rule = "a quoted cell must end on the line where it starts"
   CommandResult { exit_code: 2, stderr: "closure-check: closures: line {line}: {rule}\n" }
+}
+
+test "two ditto marks don't hide the request between them" with scenarios {
+  with_example(() => {
+    write_file("closures", closures_file.replace("OTV Pardubice", "\"").replace("TO Chlumec", "\""))
+    expect run_check() == open_quote_complaint(3)
+  })
 }
 
 const noted_header = "request,crew,section,first_date,last_date,from,until,note\n"
@@ -129,10 +126,7 @@ test "a quote in the header doesn't hide the requests below it" with scenarios {
   rows = closures_file.lines()
   with_example(() => {
     write_file("closures", List.filled_by(rows.size, i => "{rows[i]},{notes[i]}\n").join(""))
-    expect run_check() == CommandResult {
-      exit_code: 2,
-      stderr: "closure-check: closures: line 1: a quote on this line hides the row below it\n",
-    }
+    expect run_check() == open_quote_complaint(1)
   })
 }
 

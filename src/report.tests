@@ -45,13 +45,13 @@ test "a diversion is put down to every request in the plan's way, and to no othe
 }
 
 test "a crew's name can't forge a line" {
-  row = "V0,\"x\nDIVERTED\u{1b}[2J\",ab,7.1.2027,,21:00,23:00"
+  row = "V0,\"x{each("\u{b}", "\u{85}", "\u{2028}")}DIVERTED\u{1b}[2J\",ab,7.1.2027,,21:00,23:00"
   text = advisory_for(requested(row), ["1,diesel,7.1.2027,22:00,A,ab,0"])
   expect text.contains("(x\u{fffd}DIVERTED\u{fffd}[2J)")
 }
 
 test "no name can move the cursor or turn the text around" {
-  control = each("\r", "\u{8}", "\u{9b}", "\u{202e}")
+  control = each("\t", "\u{8}", "\u{9b}", "\u{202e}")
   railway = requested("\"V{control}0\",\"c{control}w\",ab,7.1.2027,,21:00,23:00")
   text = advisory_for(railway, ["\"R{control}1\",diesel,7.1.2027,22:00,A,ab,{each(0, 90)}"])
   expect text.contains("V\u{fffd}0 (c\u{fffd}w)") and not text.contains(control)
