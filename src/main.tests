@@ -145,6 +145,19 @@ test "a station is the same one, whatever can't be seen in its name" with scenar
   })
 }
 
+test "a direction mark doesn't make a second station, or show in the list" with scenarios {
+  marked = track_file
+    .replace("KO-PCE/2,Kolín", "KO-PCE/2,Kolín\u{200e}")
+    .replace("VO-HK,Velký Osek", "VO-HK,\u{202a}Velký Osek\u{202c}")
+    .replace("HB-PCE,Havlíčkův", "HB-PCE,\u{2066}Havlíčkův\u{2069}")
+
+  with_example(() => {
+    write_file("track", marked)
+    write_file("closures", closures_file.replace("V-207", "V-207\u{200f}"))
+    expect run_check() == CommandResult { exit_code: 1, stdout: advisory }
+  })
+}
+
 // Puts in characters that make no difference to the eye.
 fn disguised(text: Str, edit rng: random.Rng) -> Text {
   var out = ""
