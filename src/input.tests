@@ -85,3 +85,18 @@ test "an extra column's name may have the other separator in it" {
   expect rows_of("{header}\n{"{row}\n".repeat(count)}")
     == List.filled(count, Row { a: "1", b: "2{other}5", c: "3" })
 }
+
+fn all_chars() -> List<Char> {
+  List.filled_by(0x110000, n => u32(n)).filter_map(n => Char.of(n))
+}
+
+test "every character that Unicode calls invisible is ignored, as is each direction mark" {
+  marks = "\u{61c}\u{200e}\u{200f}\u{202a}\u{202b}\u{202c}\u{202d}\u{202e}"
+    + "\u{2066}\u{2067}\u{2068}\u{2069}"
+
+  for c in marks.char_list() + all_chars().filter(c => unicode.is_default_ignorable(c)) {
+    expect rows_of("{c}a,b{c},c\n{c}\n{c} 1 {c},2{c}2,{c}\"3\"{c}\n")
+      == [Row { a: "1", b: "22", c: "3" }]
+    expect as_cell("{c} 7.{c}1.2027 {c}") == "7.1.2027"
+  }
+}

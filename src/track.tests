@@ -30,6 +30,21 @@ test "a name has to match exactly" {
   expect track.station_named(each("kolín", "Kolin", "Kol")) fails input.Mistake { .. }
 }
 
+test "a control character or a line separator never makes a second station" {
+  code = each((List.filled_by(0xa0, n => n) + [0x2028, 0x2029]).filter(n => n is not 0x20..=0x7e))
+  c = Char.of(u32(code)) else panic("that's a character")
+  name = each("{c}Kolín", "Ko{c}lín", "Kolín{c}")
+  text = "{header}a,Kolín,B,1,no\nb,{each("\"{name}\",B", "B,\"{name}\"")},1,no"
+  if c is '\n' | '\r' {
+    expect complaint(text) == "line 3: a quoted cell must end on the line where it starts"
+  } else if name == "\tKolín" or name == "Kolín\t" {
+    expect Track.read(text).stations.map(station => station.name) == ["Kolín", "B"]
+  } else {
+    expect complaint(text)
+      == "line 3: a station's name can't have a control character or a line separator"
+  }
+}
+
 test "a mistake is reported with its line" {
   expect complaint("{header}a,A,B,1,no\n\na,B,C,1,no") == "line 4: section a is listed twice"
   expect complaint("{header}a,A,A,1,no") == "line 2: section a has the same station at both ends"
