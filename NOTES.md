@@ -35,7 +35,9 @@ None.
 - A CR with no LF after it is refused, even in a quoted cell, where it counts as the end of a line.
 - The first mistake in any file stops the run, whichever night its row is for, and no list is printed.
 - Names have to match exactly, apart from spaces around them and what can't be seen: the kind of space,
-  a soft hyphen or the like, and how an accent is encoded.
+  a soft hyphen, a direction mark or the like, and how an accent is encoded.
+- A station is refused if its name has a control character, or a line or paragraph separator, once the
+  spaces and tabs around it are trimmed. In any other name, the list shows one as U+FFFD.
 - Headers ignore case, and extra columns are ignored, but two columns may not share a name.
 - A train whose plan is open keeps it. One that only has to wait is listed as diverted.
 - A diversion is planned from the train's origin. It keeps each stop in turn, in full and without

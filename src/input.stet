@@ -55,14 +55,14 @@ fn read_rows<Row: csv.Csv + Owned>(text: Str, handle: fn(Row) fails Mistake) {
 pub fn as_cell(text: Str) -> Text { as_seen(text).trim() }
 
 // Evens out what the file's author can't see, or one station could silently become two. Pasted
-// Czech text is full of no-break spaces and soft hyphens.
+// Czech text is full of no-break spaces, soft hyphens and direction marks.
 fn as_seen(text: Str) -> Text {
   var plain = ""
   for c in text.chars {
     if unicode.category(c) is :space_separator {
       plain.push(' ')
-    } else if c.is_unsafe_to_print() or not unicode.is_default_ignorable(c) {
-      plain.push_char(c)  // The list shows an unsafe character as U+FFFD.
+    } else if not unicode.is_default_ignorable(c) {
+      plain.push_char(c)
     }
   }
 

@@ -52,9 +52,10 @@ test "a crew's name can't forge a line" {
 
 test "no name can move the cursor or turn the text around" {
   control = each("\t", "\u{8}", "\u{9b}", "\u{202e}")
+  shown = if control == "\u{202e}" { "" } else { "\u{fffd}" }
   railway = requested("\"V{control}0\",\"c{control}w\",ab,7.1.2027,,21:00,23:00")
   text = advisory_for(railway, ["\"R{control}1\",diesel,7.1.2027,22:00,A,ab,{each(0, 90)}"])
-  expect text.contains("V\u{fffd}0 (c\u{fffd}w)") and not text.contains(control)
+  expect text.contains("V{shown}0 (c{shown}w)") and not text.contains(control)
 }
 
 test "a stop that's lost is named" {

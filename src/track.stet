@@ -1,5 +1,6 @@
 // The track graph: stations, and the sections that join them.
 import csv
+import unicode
 import ./input { Name, mistake }
 
 pub type StationId = index of Track.stations
@@ -55,6 +56,10 @@ fn Track.add_section(edit self, row: Row) {
     fail mistake("a section's name can't have a space, or start with +")
   }
 
+  if has_control_char(row.from) or has_control_char(row.to) {
+    fail mistake("a station's name can't have a control character or a line separator")
+  }
+
   if @section_ids.has(row.section) { fail mistake("section {row.section} is listed twice") }
   if row.from == row.to {
     fail mistake("section {row.section} has the same station at both ends")
@@ -74,6 +79,11 @@ fn Track.add_section(edit self, row: Row) {
   })
 
   @section_ids[row.section] = id
+}
+
+// The file's author may not see one of these, and it would make a second station.
+fn has_control_char(name: Str) -> Bool {
+  name.chars.any(c => unicode.category(c) is :control | :line_separator | :paragraph_separator)
 }
 
 fn Track.find_or_add_station(edit self, name: Str) -> StationId {
