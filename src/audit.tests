@@ -137,7 +137,12 @@ fn check_diverted(week: Week, run: Run, lines: [Str]) -> List<Passage> {
   expect lines[0] == "DIVERTED {heading(week, run)}"
   expect lines[1] == "  Planned route closed by: {week.in_the_way(run).join(", ")}"
 
-  calls = calls_of(week, run)
+  var calls = calls_of(week, run)
+  waiting = week.along_plan(run, calls.arrives)
+  if waiting?.last() is some(last) {
+    calls = Calls { made: [], missed: [], arrives: last.enters + week.links[last.link].minutes }
+  }
+
   expect lines[2] == "  Arrives {arrival(week, run, calls.arrives)}"
   var rows = lines[3..]
   if not calls.missed.is_empty() {
@@ -145,7 +150,9 @@ fn check_diverted(week: Week, run: Run, lines: [Str]) -> List<Passage> {
     rows = rows[1..]
   }
 
-  check_itinerary(week, run, calls, rows)
+  passages = check_itinerary(week, run, calls, rows)
+  expect waiting is none or waiting == passages
+  passages
 }
 
 // A stretch of time that starts at a station: a stop, a wait, or a run over one section.

@@ -8,6 +8,7 @@ import ./stops { lists_missed_stops }
 import ./timetable { Stop, Train }
 import ./track { StationId }
 import ./traffic { Traffic, is_free_route, shuts_out }
+import ./waiting { leaves_plan_only_for_gain }
 
 pub data Diversion { legs: List<Leg>, missed_stops: List<StationId> }
 
@@ -26,6 +27,10 @@ pub fn find(
   claim if result is some(diversion) { never_leaves(diversion.legs, train.trip.destination) }
   claim if result is some(diversion) {
     lists_missed_stops(train, diversion.legs, diversion.missed_stops)
+  }
+
+  claim if result is some(diversion) {
+    leaves_plan_only_for_gain(railway, in_force, traffic, train, diversion.legs)
   }
 
   claim (result is none) == shuts_out(railway, in_force, traffic, train.trip)

@@ -260,6 +260,20 @@ pub fn Week.first_arrival(self, granted: [Text], run: Run, start: (Int, Int), go
   none
 }
 
+// Takes the train over its planned links, with each stop, and has it wait a minute at a time until
+// the next is free. Returns none if it isn't there by the minute `latest`.
+pub fn Week.along_plan(self, run: Run, latest: Int) -> List<Passage>? {
+  var passages = List<Passage>(), now = run.start().1
+  for step in run.steps {
+    now += step.stop
+    while now <= latest and not @is_free(@requests, step.link, step.from, now) { now += 1 }
+    passages.push(Passage { train: run.name, link: step.link, from: step.from, enters: now })
+    now += @links[step.link].minutes
+  }
+
+  if now <= latest { passages } else { none }
+}
+
 pub fn Run.start(self) -> (Int, Int) { (@steps[0].from, @steps[0].enters) }
 
 pub fn Run.traction(self) -> Str {

@@ -1,0 +1,45 @@
+// Keeps a train on its planned route, by having it wait wherever that's closed or taken.
+import ./closures { RequestId }
+import ./routes { Leg, Railway, Trip }
+import ./timetable { Train }
+import ./traffic { Traffic, is_free_route }
+
+// The legs take all the planned sections in order, with each stop in full, and none of them early.
+pub spec fn follows_plan(train: Train, legs: [Leg]) -> Bool {
+  legs.size == train.plan.size
+    and (every i, leg in legs {
+      leg == Leg { ..train.plan[i], enters: leg.enters, leaves: leg.leaves }
+        and train.plan[i].enters <= leg.enters
+    })
+    and every i in 1..legs.size {
+      legs[i].enters - legs[i - 1].leaves >= train.plan[i].enters - train.plan[i - 1].leaves
+    }
+}
+
+// The chosen legs follow the plan, and enter no section later than the others do.
+pub spec fn follows_as_soon(train: Train, chosen: [Leg], others: [Leg]) -> Bool {
+  follows_plan(train, chosen)
+    and every i, leg in chosen { others.get(i) is some(other) and leg.enters <= other.enters }
+}
+
+// If the train could arrive as soon by waiting on its plan, then that's what it does.
+pub spec fn leaves_plan_only_for_gain(
+  railway: Railway,
+  in_force: Set<RequestId>,
+  traffic: Traffic,
+  train: Train,
+  chosen: [Leg],
+) -> Bool {
+  chosen.last() is some(last) and every legs: List<Leg> {
+    if follows_plan(train, legs)
+        and is_free_route(
+          railway,
+          in_force,
+          traffic,
+          Trip { ..train.trip, deadline: last.leaves },
+          legs,
+        ) {
+      follows_as_soon(train, chosen, legs)
+    }
+  }
+}
