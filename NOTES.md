@@ -19,6 +19,7 @@ None.
 11. Each train belongs to exactly one night, so the lists that `--night` gives leave out no disrupted
     train between them, and repeat none.
 12. Every line below a header, unless blank, is read as a row of its own, or the run is refused.
+13. No train leaves its planned route when waiting on it would keep every stop and arrive as soon.
 
 ## Other rules
 - A blocking set is judged with only its own requests in force. "Freed by" is judged with all the others.
@@ -43,6 +44,8 @@ None.
 - A diversion is planned from the train's origin. It keeps each stop in turn, in full and without
   leaving it early, if the train can still arrive in time, and takes the fastest way between them. It doesn't
   pass its destination to reach a stop, and takes a slower way if that avoids it. It may arrive early.
+- If waiting on its whole plan, with every stop, arrives no later than that diversion, the train does
+  that instead. It enters each section as early as its stops, the closures and any headway allow.
 - If a wait or a section takes 12 hours or more, every time in that diversion's rows has its date.
 - Each planned stop that a diversion doesn't make in turn is listed, in the plan's order. One wait
   serves for two stops at a station only if it's long enough for both.

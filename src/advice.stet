@@ -3,10 +3,8 @@ import ./blocking { blocking_sets, is_blocking_set, is_needed, runs_without }
 import ./closures { Closure, RequestId }
 import ./corridor { Corridor, everywhere }
 import ./crowding { take_track }
-import ./diversions { Diversion }
-import ./routes {
-  Leg, Railway, Trip, is_in_the_way, is_open, is_route, never_leaves, obstacles, strands,
-}
+import ./diversions { Diversion, never_overruns }
+import ./routes { Leg, Railway, Trip, is_in_the_way, is_open, is_route, obstacles, strands }
 import ./search { fastest_route }
 import ./stops { lists_missed_stops }
 import ./timetable { Train, goes_first }
@@ -304,7 +302,7 @@ spec fn is_right(
     :as_planned => is_route(railway, in_force, train.trip, train.plan)
     :diverted(diversion, _) => not is_plan_open
       and is_route(railway, in_force, train.trip, diversion.legs)
-      and never_leaves(diversion.legs, train.trip.destination)
+      and never_overruns(train, diversion.legs)
       and lists_missed_stops(train, diversion.legs, diversion.missed_stops)
     :crowded_out(_, _) => not is_plan_open and not strands(railway, in_force, train.trip)
     :stranded(blockage) =>
@@ -337,6 +335,7 @@ fn judge(
   train: Train,
   causes: Set<RequestId>,
 ) -> Verdict {
+  proved require train.fits(railway.track)
   proved require any leg in train.plan { not is_open(railway.closures, in_force, leg) }
   claim is_right(railway, in_force, train, result)
   claim if result is :diverted(_, given) | :crowded_out(_, given) { given == causes }

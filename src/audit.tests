@@ -194,7 +194,7 @@ fn check_itinerary(week: Week, run: Run, calls: Calls, rows: [Str]) -> List<Pass
   for row in rows {
     cells = row.split_text("  ").map(cell => cell.trim()).filter(cell => not cell.is_empty())
     [from, until, section, place] = cells else panic("a row has four cells")
-    expect may_mean(week, from, now) and station != run.destination
+    expect may_mean(week, from, now) and run.may_leave(station)
 
     start = now
     now += 1

@@ -2,15 +2,20 @@
 // stop, and could swap tracks on a double line for no reason.
 import ./closures { RequestId }
 import ./corridor { Corridor, everywhere }
-import ./routes { Leg, Railway, Trip, fits_track, is_open, never_leaves }
+import ./routes { Leg, Railway, Trip, arrival, fits_track, is_open, never_leaves }
 import ./search { fastest_route }
 import ./stops { lists_missed_stops }
 import ./timetable { Stop, Train }
 import ./track { StationId }
 import ./traffic { Traffic, is_free_route, shuts_out }
-import ./waiting { leaves_plan_only_for_gain }
+import ./waiting { follow_plan, leaves_plan_only_for_gain }
 
 pub data Diversion { legs: List<Leg>, missed_stops: List<StationId> }
+
+// The legs run through the train's last station only if its own plan does.
+pub spec fn never_overruns(train: Train, legs: [Leg]) -> Bool {
+  if never_leaves(train.plan, train.trip.destination) { never_leaves(legs, train.trip.destination) }
+}
 
 pub fn find(
   railway: Railway,
@@ -19,12 +24,12 @@ pub fn find(
   train: Train,
   corridor: Corridor = everywhere,
 ) -> Diversion? {
-  proved require corridor.covers(railway.track, train.trip)
+  proved require train.fits(railway.track) and corridor.covers(railway.track, train.trip)
   claim if result is some(diversion) {
     is_free_route(railway, in_force, traffic, train.trip, diversion.legs)
   }
 
-  claim if result is some(diversion) { never_leaves(diversion.legs, train.trip.destination) }
+  claim if result is some(diversion) { never_overruns(train, diversion.legs) }
   claim if result is some(diversion) {
     lists_missed_stops(train, diversion.legs, diversion.missed_stops)
   }
@@ -50,7 +55,9 @@ pub fn find(
     onward = call.onward
   }
 
-  legs = prefer_plan(railway, in_force, traffic, train, done + onward)
+  detour = done + onward
+  legs = follow_plan(railway, in_force, traffic, train, latest: arrival(detour))
+    else prefer_plan(railway, in_force, traffic, train, detour)
   Diversion { legs, missed_stops: stops.missed(train, legs) }
 }
 

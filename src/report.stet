@@ -6,7 +6,7 @@ import ./closures { Closures, RequestId }
 import ./czech_time { show, show_date, show_time }
 import ./diversions { Diversion }
 import ./nights { Night }
-import ./routes { Leg, Railway }
+import ./routes { Leg, Railway, arrival }
 import ./timetable { Train }
 import ./track { Track }
 import ./traffic { TrainId }
@@ -159,10 +159,6 @@ fn itinerary(track: Track, departs: Moment, legs: [Leg]) -> List<Text> {
   unicode.format_table(rows.map(row => row.cells(needs_dates)), [])
     .lines()
     .map(line => "    {line}")
-}
-
-fn arrival(legs: [Leg]) -> Moment {
-  legs.last()?.leaves else panic("no trip ends where it starts")
 }
 
 fn lateness(train: Train, arrives: Moment) -> Text {

@@ -23,6 +23,10 @@ pub data Trip {
 // two.
 pub data Leg { section: SectionId, from: StationId, to: StationId, enters: Moment, leaves: Moment }
 
+pub fn arrival(legs: [Leg]) -> Moment {
+  legs.last()?.leaves else panic("no trip ends where it starts")
+}
+
 // The nights of the requests in force that close the leg's section while the train is on it.
 pub fn Leg.runs_into(self, closures: Closures, in_force: Set<RequestId>) -> List<Closure> {
   claim result.is_empty() == is_open(closures, in_force, self)

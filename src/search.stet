@@ -6,7 +6,7 @@ import ./closures { RequestId }
 import ./corridor { Corridor, everywhere, has_route }
 import ./routes { Leg, Railway, Trip, fits_track, is_open, never_leaves }
 import ./track { SectionId, StationId, Track }
-import ./traffic { Traffic, is_free_route, shuts_out }
+import ./traffic { Traffic, blocked_until, is_free_route, shuts_out }
 
 // A corridor only saves work, since no route leaves it.
 pub fn fastest_route(
@@ -207,10 +207,7 @@ fn Search.offer(edit self, railway: Railway, in_force: Set<RequestId>, traffic: 
   }
 
   if @reaches(leg.to, leg.leaves) { return }
-  if leg.runs_into(railway.closures, in_force).map(night => night.window.end).max() is some(end) {
-    @queue.push((end, leg.from), is_earlier)
-  } else if traffic.in_the_way(leg).map(hold => hold.clears_for(leg, traffic.headway)).max()
-      is some(clear) {
+  if blocked_until(railway, in_force, traffic, leg) is some(clear) {
     @queue.push((clear, leg.from), is_earlier)
   } else {
     @arrivals[leg.to] = leg

@@ -34,7 +34,7 @@ fn Hold.bars(self, leg: Leg, headway: Duration) -> Bool {
 }
 
 // When a leg that clashes with this hold could start instead.
-pub fn Hold.clears_for(self, leg: Leg, headway: Duration) -> Moment {
+fn Hold.clears_for(self, leg: Leg, headway: Duration) -> Moment {
   if leg.from == @leg.from { @leg.enters + headway } else { @leg.leaves }
 }
 
@@ -172,6 +172,17 @@ pub spec fn Traffic.is_part_of(self, whole: Traffic) -> Bool {
 // One of these legs clashes with the run that this train holds.
 pub spec fn Traffic.blocks(self, train: TrainId, legs: [Leg]) -> Bool {
   @runs.get(train) is some(run) and runs_clash(legs, run, @headway)
+}
+
+// When to try again, if the leg runs into a closure or a train. Others may be in its way by then.
+pub fn blocked_until(
+  railway: Railway,
+  in_force: Set<RequestId>,
+  traffic: Traffic,
+  leg: Leg,
+) -> Moment? {
+  leg.runs_into(railway.closures, in_force).map(night => night.window.end).max()
+    else traffic.in_the_way(leg).map(hold => hold.clears_for(leg, traffic.headway)).max()
 }
 
 pub spec fn is_free_route(

@@ -2,7 +2,7 @@
 import ./closures { RequestId }
 import ./routes { Leg, Railway, Trip }
 import ./timetable { Train }
-import ./traffic { Traffic, is_free_route }
+import ./traffic { Traffic, blocked_until, is_free_route }
 
 // The legs take all the planned sections in order, with each stop in full, and none of them early.
 pub spec fn follows_plan(train: Train, legs: [Leg]) -> Bool {
@@ -42,4 +42,56 @@ pub spec fn leaves_plan_only_for_gain(
       follows_as_soon(train, chosen, legs)
     }
   }
+}
+
+// Returns the plan with the least waiting that makes it free, or none if that arrives after
+// `latest`.
+pub fn follow_plan(
+  railway: Railway,
+  in_force: Set<RequestId>,
+  traffic: Traffic,
+  train: Train,
+  latest: Moment,
+) -> List<Leg>? {
+  proved require train.fits(railway.track) and latest <= train.trip.deadline
+  spec trip = Trip { ..train.trip, deadline: latest }
+  claim if result is some(found) {
+    follows_plan(train, found) and is_free_route(railway, in_force, traffic, trip, found)
+  }
+
+  claim every others: List<Leg> {
+    if follows_plan(train, others) and is_free_route(railway, in_force, traffic, trip, others) {
+      result is some(found) and follows_as_soon(train, found, others)
+    }
+  }
+
+  var legs = List<Leg>(), delay = 0s
+  for planned in train.plan {
+    leg = try first_free(railway, in_force, traffic, later_by(planned, delay), latest)
+    delay = leg.enters - planned.enters
+    legs.push(leg)
+  }
+
+  legs
+}
+
+// Puts a leg off until its section is open and free, unless it would then end after `latest`.
+fn first_free(
+  railway: Railway,
+  in_force: Set<RequestId>,
+  traffic: Traffic,
+  wanted: Leg,
+  latest: Moment,
+) -> Leg? {
+  var leg = wanted
+  while leg.leaves <= latest {
+    clear = blocked_until(railway, in_force, traffic, leg) else return leg
+    leg = later_by(wanted, clear - wanted.enters)
+  }
+
+  none
+}
+
+fn later_by(leg: Leg, delay: Duration) -> Leg {
+  Leg { ..leg, enters: leg.enters + delay, leaves: leg.leaves + delay }
 }

@@ -276,6 +276,11 @@ pub fn Week.along_plan(self, run: Run, latest: Int) -> List<Passage>? {
 
 pub fn Run.start(self) -> (Int, Int) { (@steps[0].from, @steps[0].enters) }
 
+// A train goes on from its destination only if its plan does.
+pub fn Run.may_leave(self, station: Int) -> Bool {
+  station != @destination or @steps.any(step => step.from == station)
+}
+
 pub fn Run.traction(self) -> Str {
   if @is_electric { "electric" } else { "diesel" }
 }
