@@ -623,6 +623,60 @@ test "the plan wins a tie, and loses to a route that's a minute sooner" with sce
   })
 }
 
+test "an out-and-back train runs through its last station, and makes its stops" with scenarios {
+  trains = """
+    Mn 3,electric,7.1.2027,22:00,Kolín,KO-PCE/1 +2 HK-PCE +4 HK-PCE,120
+    Mn 4,diesel,7.1.2027,22:10,Kolín,KO-PCE/1 PCE-CT +10 PCE-CT,60
+    """
+
+  stdout = """
+    Advisory for 2 trains and 4 requests: 0 stranded, 2 diverted, 0 as planned.
+
+    DIVERTED Mn 3 (electric), 7.1.2027 22:00 from Kolín to Pardubice
+      Planned route closed by: V-101 (TO Kolín)
+      Arrives 7.1.2027 23:07, on time
+        22:00  22:25  KO-PCE/2  Kolín to Pardubice
+        22:25  22:27  (wait)    Pardubice
+        22:27  22:45  HK-PCE    Pardubice to Hradec Králové
+        22:45  22:49  (wait)    Hradec Králové
+        22:49  23:07  HK-PCE    Hradec Králové to Pardubice
+
+    DIVERTED Mn 4 (diesel), 7.1.2027 22:10 from Kolín to Pardubice
+      Planned route closed by: V-101 (TO Kolín)
+      Arrives 8.1.2027 00:05, on time
+        22:10  22:35  KO-PCE/2  Kolín to Pardubice
+        22:35  23:15  PCE-CT    Pardubice to Česká Třebová
+        23:15  23:25  (wait)    Česká Třebová
+        23:25  00:05  PCE-CT    Česká Třebová to Pardubice
+
+    """
+
+  expect_list("", trains, requests: 4, expected: CommandResult { stdout })
+}
+
+test "it ends at its last station the first time, if it couldn't be back in time" with scenarios {
+  trains = "Mn 3,electric,7.1.2027,22:00,Kolín,KO-PCE/1 +2 HK-PCE +4 HK-PCE,30"
+  requests = """
+    V-1,TO,KO-PCE/1,7.1.2027,,22:00,04:00
+    V-2,TO,HK-PCE,7.1.2027,,23:00,04:00
+    """
+
+  stdout = """
+    Advisory for 1 train and 2 requests: 0 stranded, 1 diverted, 0 as planned.
+
+    DIVERTED Mn 3 (electric), 7.1.2027 22:00 from Kolín to Pardubice
+      Planned route closed by: V-1 (TO), V-2 (TO)
+      Arrives 7.1.2027 22:25, 42 min early
+      Stops dropped or cut short: Hradec Králové
+        22:00  22:25  KO-PCE/2  Kolín to Pardubice
+
+    """
+
+  with_example(() => {
+    expect run_rows("", trains, requests) == CommandResult { stdout }
+  })
+}
+
 test "a night includes its first noon, and not its last" with scenarios {
   trains = """
     Os 1,diesel,7.1.2027,11:59,Praha,PHA-KO,0
