@@ -176,8 +176,9 @@ fn calls_of(week: Week, run: Run) -> Calls {
     missed.push("{step.from}")
   }
 
-  // A plan may call at its destination on the way, and then the diversion ends there.
-  arrives = made.first_where(stop => stop.station == run.destination)?.start
+  // If its last stops are at its destination, its last section ends as the first of those starts.
+  last_away = made.find_last_where(stop => stop.station != run.destination) else -1
+  arrives = made.get(last_away + 1)?.start
     else week.first_arrival(week.requests, run, place, run.destination)
     else panic("the train isn't stranded")
   Calls { made, missed, arrives }
@@ -219,7 +220,7 @@ fn check_itinerary(week: Week, run: Run, calls: Calls, rows: [Str]) -> List<Pass
   }
 
   expect station == run.destination and now == calls.arrives and now <= run.deadline
-  for stop in calls.made.filter(stop => stop.station != run.destination) {
+  for stop in calls.made.filter(stop => stop.start < calls.arrives) {
     expect waits.any(
       wait => wait.station == stop.station and wait.start <= stop.start and stop.end <= wait.end
     )

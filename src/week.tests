@@ -239,14 +239,13 @@ pub fn Week.in_the_way(self, run: Run) -> List<Text> {
 }
 
 // Follows every place where the train could be, a minute at a time, from a station and a minute.
-// It never goes on from its destination.
 pub fn Week.first_arrival(self, granted: [Text], run: Run, start: (Int, Int), goal: Int) -> Int? {
   exits = List.filled_by(station_count, station => @links_from(station, run.is_electric))
   var places = Set.of([start])
   for minute in start.1..=run.deadline {
     if places.has((goal, minute)) { return minute }
     for station in 0..station_count {
-      if station == run.destination or not places.has((station, minute)) { continue }
+      if not places.has((station, minute)) or not run.may_leave(station) { continue }
       places.add((station, minute + 1))
       for link in exits[station] {
         to = @links[link].other_end(station) else panic("the link leads from here")
