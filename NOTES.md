@@ -1,7 +1,9 @@
 # Notes
 
 ## Open questions
-None.
+- An out-and-back plan with no stop beyond its last station, such as `KO-PCE/1 HK-PCE HK-PCE`, has
+  nothing to keep out there, and a sooner arrival wins. So its diversion still ends on first reaching
+  Pardubice. Should the turn at Hradec Králové count as a stop?
 
 ## Rules that must always hold
 1. A diversion never has a train on a section while that section is closed.
@@ -44,6 +46,8 @@ None.
 - A diversion is planned from the train's origin. It keeps each stop in turn, in full and without
   leaving it early, if the train can still arrive in time, and takes the fastest way between them. It doesn't
   pass its destination to reach a stop, and takes a slower way if that avoids it. It may arrive early.
+- If a train's own plan runs through its last station, its diversion may too, to reach any of its stops.
+  It arrives when its last section ends. A stop at that station may still be made after that.
 - If waiting on its whole plan, with every stop, arrives no later than that diversion, the train does
   that instead. It enters each section as early as its stops, the closures and any headway allow.
 - If a wait or a section takes 12 hours or more, every time in that diversion's rows has its date.

@@ -40,16 +40,21 @@ pub fn find(
 
   claim (result is none) == shuts_out(railway, in_force, traffic, train.trip)
 
+  // A train doesn't go on from its last station to reach a stop, unless its plan does.
+  destination = train.trip.destination
+  avoids = if train.plan.any(leg => leg.from == destination) { none } else { some(destination) }
+
   // The train gets to its latest stop by `done`, and can finish the rest of its trip by `onward`.
   var done = List<Leg>(), rest = train.trip
   var onward = try fastest_route(railway, in_force, traffic, rest, corridor)
   for planned in 1..train.plan.size {
     invariant leads_to(railway, in_force, traffic, train.trip, done, rest)
     invariant is_free_route(railway, in_force, traffic, rest, onward)
-    invariant never_leaves(done, rest.destination) and never_leaves(onward, rest.destination)
+    invariant (avoids is none or never_leaves(done, destination))
+      and never_leaves(onward, destination)
 
     stop = train.stop_before(planned) else continue
-    call = call_at(railway, in_force, traffic, rest, corridor, stop) else continue
+    call = call_at(railway, in_force, traffic, rest, corridor, stop, avoids) else continue
     done.extend(call.approach)
     rest = call.rest
     onward = call.onward
@@ -72,10 +77,12 @@ fn call_at(
   trip: Trip,
   corridor: Corridor,
   stop: Stop,
+  avoids: StationId?,
 ) -> Call? {
   proved require trip.avoids is none and corridor.covers(railway.track, trip)
   claim if result is some(call) {
-    never_leaves(call.approach, trip.destination) and never_leaves(call.onward, trip.destination)
+    (if avoids is some(station) { never_leaves(call.approach, station) })
+      and never_leaves(call.onward, trip.destination)
   }
 
   claim if result is some(call) {
@@ -83,8 +90,7 @@ fn call_at(
       and is_free_route(railway, in_force, traffic, call.rest, call.onward)
   }
 
-  // A train that has reached its destination doesn't turn back for a stop.
-  to_stop = Trip { ..trip, destination: stop.station, avoids: trip.destination }
+  to_stop = Trip { ..trip, destination: stop.station, avoids }
   approach = try fastest_route(railway, in_force, traffic, to_stop)
   arrives = approach.map(leg => leg.leaves).max() else trip.departs
   rest = Trip { ..trip, origin: stop.station, departs: max(arrives + stop.length, stop.departs) }

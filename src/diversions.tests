@@ -57,6 +57,17 @@ test "a train keeps a stop by a slower way, if the fastest runs through its dest
   expect diversion("ab1 +2 bc1", 60, "ab1 ab2", "22:30") == "ab1 22:30, bc1 22:42"
 }
 
+test "a train whose plan runs through its destination goes on only if it can be back in time" {
+  route = "ab1 +2 bc1 +3 bc1"
+  expect diversion(route, 4, "ab1 ab2 ac", "22:04") == "ab1 22:04, bc1 22:16, bc1 22:29"
+  expect diversion(route, 3, "ab1 ab2 ac", "22:04") == "ab1 22:04, misses C"
+}
+
+test "such a train may also run through its destination to reach an earlier stop" {
+  expect diversion("ab1 +2 bc1 cd1 +2 cd1", 60, "ab1 ab2", "04:00")
+    == "ac 22:00, bc1 22:25, bc1 22:37, cd1 22:47, cd1 22:59"
+}
+
 test "one wait serves for two stops at its station only if it's long enough for both" {
   route = "ab1 +2 bc1 bc2 +2 ab2 ac"
   expect diversion(route, 1, "ab1 ab2 ac", "22:46") == "ab1 22:46, bc1 23:00"
