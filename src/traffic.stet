@@ -1,6 +1,6 @@
 // The track that trains hold, and what it takes for another train to keep clear of them.
 import ./closures { RequestId }
-import ./routes { Leg, Railway, Trip, is_route }
+import ./routes { Leg, Railway, Trip, is_open, is_route }
 import ./track { SectionId }
 
 // A train's position in its file, since two trains may share a name.
@@ -181,6 +181,19 @@ pub fn blocked_until(
   traffic: Traffic,
   leg: Leg,
 ) -> Moment? {
+  claim (result is none) == (is_open(railway.closures, in_force, leg) and traffic.is_free(leg))
+
+  // Waiting until then skips no gap, since any earlier start would run into the same thing.
+  claim if result is some(clear) {
+    leg.enters <= clear and every later: Leg {
+      if later == Leg { ..leg, enters: later.enters, leaves: later.leaves }
+          and leg.enters <= later.enters < clear
+          and leg.leaves <= later.leaves {
+        not (is_open(railway.closures, in_force, later) and traffic.is_free(later))
+      }
+    }
+  }
+
   leg.runs_into(railway.closures, in_force).map(night => night.window.end).max()
     else traffic.in_the_way(leg).map(hold => hold.clears_for(leg, traffic.headway)).max()
 }
