@@ -3,14 +3,7 @@
 # year, and 950 requests that never end. The answer is known from how it's laid out.
 set -eu
 
-# Fifty wired lines of sixty stations, with unwired links between neighboring lines.
-awk 'BEGIN {
-  print "section,from,to,minutes,wired"
-  for (y = 0; y < 50; y++) for (x = 0; x < 60; x++) {
-    if (x < 59) printf "line%d.%d,%d.%d,%d.%d,5,yes\n", y, x, y, x, y, x + 1
-    if (y < 49) printf "link%d.%d,%d.%d,%d.%d,5,no\n", y, x, y, x, y + 1, x
-  }
-}' > track.csv
+awk -f "$(dirname "$0")/track.awk" > track.csv
 
 # Each line has 100 electric trains and 100 diesels, which run its whole length.
 awk 'BEGIN {
