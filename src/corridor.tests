@@ -1,7 +1,10 @@
+import ./closures { Closures }
+import ./diversions
 import ./model { Night }
 import ./samples { at, read_night, small_track, train }
 import ./search { fastest_route }
-import ./traffic { no_traffic }
+import ./traffic { Traffic, no_traffic }
+import ./week { Week }
 
 test "a station is in the corridor for as long as the train could finish from it" {
   (name, last) = each(("A", "22:05"), ("B", "22:15"), ("C", "22:25"), ("W", "22:10"))
@@ -17,4 +20,19 @@ test "a search finds the very same route with a corridor as without" (seed: u32)
   corridor = Corridor.of(railway.track, planned.trip)
   expect fastest_route(railway, in_force, no_traffic, planned.trip, corridor)
     == fastest_route(railway, in_force, no_traffic, planned.trip)
+}
+
+// A week's running times are mostly multiples of five minutes, so many routes tie.
+test "a train gets the very same diversion with a corridor as without" (seed: u32) {
+  week = Week.busy_from_seed(seed)
+  track = Track.read(week.track_csv())
+  railway = Railway { closures: Closures.read(week.closures_csv, track), track }
+  in_force = railway.closures.all_requests()
+  var traffic = Traffic(3m)
+  for id, planned in timetable.read(week.trains_csv(), track) {
+    corridor = Corridor.of(track, planned.trip)
+    found = diversions.find(railway, in_force, traffic, planned, corridor)
+    expect found == diversions.find(railway, in_force, traffic, planned)
+    if found is some(diversion) { traffic.hold(id, diversion.legs) }
+  }
 }

@@ -832,6 +832,20 @@ test "a date that the files would refuse gets the same complaint after --night" 
   })
 }
 
+// Each of the other trains would be tried on every night for 1,900 years, so judging the ones on
+// either side of the night makes this run out of time.
+test "without a headway, other nights' trains are only read" with scenarios {
+  date = each("6.1.2027", "8.1.2027")
+  others = "Pn 1,diesel,{date},22:00,Pardubice,PCE-CT,999999999\n".repeat(200)
+  trains = "{others}Os 1,diesel,7.1.2027,22:00,Praha,PHA-KO,0"
+  requests = "V-1,TO,PCE-CT,1.1.2027,31.12.9999,00:00,24:00"
+  counts = "1 train and 1 request: 0 stranded, 0 diverted, 1 as planned"
+  with_example(() => {
+    expect run_rows("--night 7.1.2027", trains, requests)
+      == CommandResult { stdout: "Advisory for the night of 7.1.2027, {counts}.\n" }
+  })
+}
+
 test "a mistake in another night's row still stops the run" with scenarios {
   with_example(() => {
     write_file("trains", "{three_nights}R 901,electric,20.1.2027,22:10,Kolín,KO-PCE/3,15\n")

@@ -46,3 +46,8 @@ run --headway 5
 expect_diverted 9125 "30 min late" "$lost"
 run --night 2.2.2027
 expect_diverted 25 "30 min late" "$lost"
+
+# It's as quick when every stop is kept, and there's time to go anywhere on the network.
+write_trains 600
+run
+expect_diverted 9125 "110 min late" ""
