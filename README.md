@@ -49,7 +49,8 @@ trains gets the first line alone. A mistake in any row still stops the run.
 
 Each train is listed just as it is without the option. Other nights' closures are still in its way,
 and with `--headway` so are their trains, so its lines may name one that the first line doesn't count.
-All the trains are still judged, so a run takes about as long as one for the whole list.
+Without a headway, other nights' trains are only read. With one they're all judged, so a run takes
+about as long as one for the whole list.
 
 ## Keeping clear of other trains
 By itself, the list sends each diverted train down the track as if that were empty. With `--headway N`,

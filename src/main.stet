@@ -59,10 +59,16 @@ fn main() -> u8 {
     return give_up(:bad_input, "--night: {e.message}")
   }
 
-  (railway, trains) = read_inputs(options) catch e { return give_up(:bad_input, e.message) }
+  (railway, all_trains) = read_inputs(options) catch e { return give_up(:bad_input, e.message) }
   headway = options.headway.map(minutes => minutes * 1m)
 
-  // Every train is judged, since one from another night may hold track in this one.
+  // With a headway every train is judged, since one from another night may hold track in this one.
+  trains = if headway is none and night is not none {
+    nights.trains_of(night, all_trains).map(id => all_trains[id])
+  } else {
+    all_trains
+  }
+
   verdicts = advice.advise(railway, trains, headway)
   io.write_stdout(
     report.advisory(railway, trains, verdicts, has_headway: headway is not none, night: night)
