@@ -347,10 +347,15 @@ fn judge(
     not traffic.runs.is_empty() and take_track(railway, in_force, traffic, train.trip, taken_by)
   }
 
-  // Traffic makes searches both slower and more numerous, so only then does a corridor pay.
+  // A corridor costs about one search, so it only pays if traffic or stops call for several.
   trip = train.trip
   is_alone = traffic.runs.is_empty()
-  corridor = if is_alone { everywhere } else { Corridor.of(railway.track, trip) }
+  corridor = if is_alone and not train.has_stops() {
+    everywhere
+  } else {
+    Corridor.of(railway.track, trip)
+  }
+
   if diversions.find(railway, in_force, traffic, train, corridor) is some(diversion) {
     return :diverted(diversion, causes)
   }

@@ -6,7 +6,7 @@ import ./timetable { end_of_calendar }
 import ./track { StationId, Track }
 
 pub type Corridor {
-  latest: Map<StationId, Moment> = Map(),
+  latest: List<Moment?> = [],  // by station
   // Until this time the train may be anywhere, so distant stations needn't be worked out.
   narrows_after: Moment?,
 }
@@ -16,6 +16,16 @@ pub const everywhere = Corridor { narrows_after: none }
 pub fn Corridor.has(self, station: StationId, time: Moment) -> Bool {
   start = @narrows_after else return true
   time <= start or reaches(@latest, station, time)
+}
+
+// The last time, up to the deadline, at which it has this station.
+pub fn Corridor.last_time_at(self, station: StationId, deadline: Moment) -> Moment {
+  claim result <= deadline and every time: Moment {
+    if time <= deadline { @has(station, time) == (time <= result) }
+  }
+
+  start = @narrows_after else return deadline
+  min(max(start, @latest[Int(station)] else start), deadline)
 }
 
 // It has the end of the trip, and the start of every leg whose end it has.
@@ -38,7 +48,9 @@ pub proof fn has_route(
 ) {
   require corridor.covers(railway.track, trip) and is_route(railway, in_force, trip, legs)
   require 0 <= first <= legs.size
-  claim every i in first..legs.size { corridor.has(legs[i].from, legs[i].enters) }
+  claim every i in first..legs.size {
+    corridor.has(legs[i].from, legs[i].enters) and corridor.has(legs[i].to, legs[i].leaves)
+  }
 
   if first < legs.size {
     has_route(corridor, railway, in_force, trip, legs, first + 1)
@@ -50,8 +62,9 @@ pub fn Corridor.of(track: Track, trip: Trip) -> Corridor {
   proved require trip.deadline < end_of_calendar
   claim result.covers(track, trip)
 
-  var latest = Map<StationId, Moment>(), queue = Heap<(Moment, StationId)>()
-  latest[trip.destination] = trip.deadline
+  var latest: List<Moment?> = List.filled(track.stations.size, none)
+  var queue = Heap<(Moment, StationId)>()
+  latest[Int(trip.destination)] = trip.deadline
   queue.push((trip.deadline, trip.destination), is_later)
   while queue.pop(is_later) is some((time, station)) {
     invariant is_heap(queue.items(), is_later) and reaches(latest, trip.destination, trip.deadline)
@@ -79,7 +92,7 @@ pub fn Corridor.of(track: Track, trip: Trip) -> Corridor {
       from = section.far_end(station) else continue
       enters = time - section.running_time
       if trip.traction.can_use(section) and not reaches(latest, from, enters) {
-        latest[from] = enters
+        latest[Int(from)] = enters
         queue.push((enters, from), is_later)
       }
     }
@@ -89,16 +102,12 @@ pub fn Corridor.of(track: Track, trip: Trip) -> Corridor {
 }
 
 // A train that's at this station at this time is known to be able to reach the destination.
-fn reaches(latest: Map<StationId, Moment>, station: StationId, time: Moment) -> Bool {
-  latest.get(station) is some(last) and time <= last
+fn reaches(latest: [Moment?], station: StationId, time: Moment) -> Bool {
+  latest.get(Int(station)) is some(some(last)) and time <= last
 }
 
 // The leg's start is known, or else there's a visit to come that will find it.
-spec fn accounts_for(
-  latest: Map<StationId, Moment>,
-  queue: Heap<(Moment, StationId)>,
-  leg: Leg,
-) -> Bool {
+spec fn accounts_for(latest: [Moment?], queue: Heap<(Moment, StationId)>, leg: Leg) -> Bool {
   reaches(latest, leg.from, leg.enters)
     or any visit in queue.items() { visit.1 == leg.to and leg.leaves <= visit.0 }
 }

@@ -90,8 +90,10 @@ fn call_at(
       and is_free_route(railway, in_force, traffic, call.rest, call.onward)
   }
 
-  to_stop = Trip { ..trip, destination: stop.station, avoids }
-  approach = try fastest_route(railway, in_force, traffic, to_stop)
+  // There's no point in reaching the stop too late to make it and still finish.
+  deadline = corridor.last_time_at(stop.station, trip.deadline) - stop.length
+  to_stop = Trip { ..trip, destination: stop.station, deadline, avoids }
+  approach = try fastest_route(railway, in_force, traffic, to_stop, corridor)
   arrives = approach.map(leg => leg.leaves).max() else trip.departs
   rest = Trip { ..trip, origin: stop.station, departs: max(arrives + stop.length, stop.departs) }
   Call { approach, rest, onward: try fastest_route(railway, in_force, traffic, rest, corridor) }

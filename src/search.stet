@@ -5,6 +5,7 @@
 import ./closures { RequestId }
 import ./corridor { Corridor, everywhere, has_route }
 import ./routes { Leg, Railway, Trip, fits_track, is_open, never_leaves }
+import ./timetable { end_of_calendar }
 import ./track { SectionId, StationId, Track }
 import ./traffic { Traffic, blocked_until, is_free_route, shuts_out }
 
@@ -23,14 +24,14 @@ pub fn fastest_route(
 
   if trip.departs > trip.deadline { return none }
   var search = Search { trip }
-  search.queue.push((trip.departs, trip.origin), is_earlier)
-  while search.next_visit() is some((time, station)) {
+  search.queue.push(Visit(corridor, trip.departs, trip.origin), comes_first)
+  while search.next_visit() is some(Visit { time, station, .. }) {
     // The first makes any route that's found safe, and the second makes "no route" true.
     invariant search.trip == trip and search.is_sound(railway, in_force, traffic)
     invariant search.misses_nothing(railway, in_force, traffic, corridor)
 
     if station == trip.destination { return search.trace_back(railway, in_force, traffic) }
-    if corridor.has(station, time) { search.explore(railway, in_force, traffic, station, time) }
+    search.explore(railway, in_force, traffic, corridor, station, time)
   }
 
   prove every legs: List<Leg> { not is_free_route(railway, in_force, traffic, trip, legs) } by {
@@ -45,10 +46,20 @@ type Search {
   // The leg that reaches each station soonest, of those found so far.
   arrivals: Map<StationId, Leg> = Map(),
   // When to try the sections at a station: on arriving there, and after waiting for one to open.
-  queue: Heap<(Moment, StationId)> = Heap(),
+  queue: Heap<Visit> = Heap(),
 }
 
-fn is_earlier(a: (Moment, StationId), b: (Moment, StationId)) -> Bool { a < b }
+data Visit { time: Moment, station: StationId, spare: Duration }
+
+fn Visit.new(corridor: Corridor, time: Moment, station: StationId) -> Visit {
+  Visit { time, station, spare: corridor.last_time_at(station, end_of_calendar) - time }
+}
+
+// The visit with the most time to spare comes first, which leads the search straight down a
+// corridor, as in A*. No leg or wait adds to that time, so the first arrival is still the soonest.
+fn comes_first(a: Visit, b: Visit) -> Bool {
+  (b.spare, a.time, a.station) < (a.spare, b.time, b.station)
+}
 
 fn Search.time_at(self, station: StationId) -> Moment? {
   if station == @trip.origin { @trip.departs } else { @arrivals.get(station)?.leaves }
@@ -59,7 +70,7 @@ fn Search.reaches(self, station: StationId, latest: Moment) -> Bool {
 }
 
 spec fn Search.is_queued(self, station: StationId, latest: Moment) -> Bool {
-  any visit in @queue.items() { visit.1 == station and visit.0 <= latest }
+  any visit in @queue.items() { visit.station == station and visit.time <= latest }
 }
 
 spec fn is_usable(
@@ -83,15 +94,16 @@ spec fn Search.is_sound(
   in_force: Set<RequestId>,
   traffic: Traffic,
 ) -> Bool {
-  (every visit in @queue.items() { @reaches(visit.1, visit.0) }) and every station: StationId {
-    if @arrivals.get(station) is some(leg) {
-      leg.to == station
-        and leg.from != @trip.destination
-        and is_usable(railway, in_force, traffic, @trip, leg)
-        and @reaches(leg.from, leg.enters)
-        and @trip.departs <= leg.leaves
+  (every visit in @queue.items() { @reaches(visit.station, visit.time) })
+    and every station: StationId {
+      if @arrivals.get(station) is some(leg) {
+        leg.to == station
+          and leg.from != @trip.destination
+          and is_usable(railway, in_force, traffic, @trip, leg)
+          and @reaches(leg.from, leg.enters)
+          and @trip.departs <= leg.leaves
+      }
     }
-  }
 }
 
 // The leg would improve on no arrival, or else there's a visit to come that's in time for it.
@@ -111,7 +123,7 @@ spec fn Search.misses_nothing(
     and every leg: Leg {
       if is_usable(railway, in_force, traffic, @trip, leg)
           and @reaches(leg.from, leg.enters)
-          and corridor.has(leg.from, leg.enters) {
+          and corridor.has(leg.to, leg.leaves) {
         @accounts_for(leg)
       }
     }
@@ -125,19 +137,19 @@ spec fn Search.improves_on(self, before: Search) -> Bool {
       @time_at(station) == before.time_at(station)
         or (@time_at(station) is some(time)
           and not before.reaches(station, time)
-          and @queue.items().has((time, station)))
+          and @is_queued(station, time))
     }
 }
 
 // Closures that end together queue the same visit, and its copies would multiply night by night.
-fn Search.next_visit(edit self) -> (Moment, StationId)? {
+fn Search.next_visit(edit self) -> Visit? {
   claim if result is none { @queue.is_empty() }
-  claim every visit: (Moment, StationId) {
+  claim every visit: Visit {
     (old @queue).items().has(visit) == (result == visit or @queue.items().has(visit))
   }
 
-  next = try @queue.pop(is_earlier)
-  while @queue.peek() == next { @queue.pop(is_earlier) }
+  next = try @queue.pop(comes_first)
+  while @queue.peek() == next { @queue.pop(comes_first) }
 
   next
 }
@@ -147,6 +159,7 @@ fn Search.explore(
   railway: Railway,
   in_force: Set<RequestId>,
   traffic: Traffic,
+  corridor: Corridor,
   station: StationId,
   time: Moment,
 ) {
@@ -156,7 +169,8 @@ fn Search.explore(
   claim every leg: Leg {
     if is_usable(railway, in_force, traffic, @trip, leg)
         and leg.from == station
-        and time <= leg.enters {
+        and time <= leg.enters
+        and corridor.has(leg.to, leg.leaves) {
       @accounts_for(leg)
     }
   }
@@ -167,13 +181,14 @@ fn Search.explore(
     invariant every leg: Leg {
       if is_usable(railway, in_force, traffic, @trip, leg)
           and leg.from == station
-          and time <= leg.enters {
+          and time <= leg.enters
+          and corridor.has(leg.to, leg.leaves) {
         @accounts_for(leg) or sections[tried..].has(leg.section)
       }
     }
 
     leg = leg_over(railway.track, @trip, id, station, time) else continue
-    @offer(railway, in_force, traffic, leg)
+    if corridor.has(leg.to, leg.leaves) { @offer(railway, in_force, traffic, corridor, leg) }
   }
 }
 
@@ -189,13 +204,20 @@ fn leg_over(track: Track, trip: Trip, id: SectionId, from: StationId, enters: Mo
 }
 
 // Takes the leg if it's the soonest so far, or waits if its section is closed or taken.
-fn Search.offer(edit self, railway: Railway, in_force: Set<RequestId>, traffic: Traffic, leg: Leg) {
+fn Search.offer(
+  edit self,
+  railway: Railway,
+  in_force: Set<RequestId>,
+  traffic: Traffic,
+  corridor: Corridor,
+  leg: Leg,
+) {
   proved require @is_sound(railway, in_force, traffic) and @reaches(leg.from, leg.enters)
   proved require fits_track(railway.track, @trip.traction, leg) and leg.leaves <= @trip.deadline
   proved require leg.from != @trip.avoids and leg.from != @trip.destination
   claim @is_sound(railway, in_force, traffic) and @improves_on(old self)
 
-  // Waiting for a closure or a train skips no gap, since any earlier start would run into it too.
+  // No later run over the section is passed over.
   claim every later: Leg {
     if later == Leg { ..leg, enters: later.enters, leaves: later.leaves }
         and leg.enters <= later.enters
@@ -206,13 +228,21 @@ fn Search.offer(edit self, railway: Railway, in_force: Set<RequestId>, traffic: 
     }
   }
 
-  if @reaches(leg.to, leg.leaves) { return }
+  if @reaches(leg.to, leg.leaves) and not @wins_tie(leg) { return }
   if blocked_until(railway, in_force, traffic, leg) is some(clear) {
-    @queue.push((clear, leg.from), is_earlier)
+    @queue.push(Visit(corridor, clear, leg.from), comes_first)
   } else {
     @arrivals[leg.to] = leg
-    @queue.push((leg.leaves, leg.to), is_earlier)
+    @queue.push(Visit(corridor, leg.leaves, leg.to), comes_first)
   }
+}
+
+// Of two legs that reach a station together, the one that sets out first is kept, in whatever order
+// they're found. So a corridor doesn't change the route.
+fn Search.wins_tie(self, leg: Leg) -> Bool {
+  @arrivals.get(leg.to) is some(known)
+    and leg.leaves == known.leaves
+    and (leg.enters, leg.from) < (known.enters, known.from)
 }
 
 fn Search.trace_back(

@@ -33,6 +33,14 @@ pub fn Train.stop_before(self, leg: Int) -> Stop? {
   Stop { station: @plan[leg].from, length, departs: @plan[leg].enters }
 }
 
+pub fn Train.has_stops(self) -> Bool {
+  for leg in 1..@plan.size {
+    if @stop_before(leg) is not none { return true }
+  }
+
+  false
+}
+
 // The one train departs before the other, or at the same time and from an earlier row.
 pub spec fn goes_first(trains: [Train], one: Int, other: Int) -> Bool {
   trains.get(one) is some(a)
