@@ -30,6 +30,10 @@ Each "Blocked" line is a *blocking set*: its requests strand the train, and woul
 them left out. Another request may block the train all the same, so "Freed by" lists the withdrawals
 that work even if everything else goes ahead.
 
+A diversion keeps each stop in turn if the train can still arrive in time. If waiting on the planned
+route would make every stop and arrive as soon, the train does that, and is still listed as diverted.
+A diversion runs through its last station only if the plan does, and arrives when its last section ends.
+
 The exit code is 0 if every train can run, 1 if one is stranded or crowded out, 2 for bad input, and 3
 if the list couldn't be written.
 
@@ -106,8 +110,8 @@ and printing the list are only tested, so **the proofs don't protect a closure w
 **Verdicts** (src/advice.stet), with or without a headway
 - A train that's diverted, or runs to plan, is never on a section while it's closed, and an electric
   one is never on unwired track.
-- A diversion joins up from origin to destination, doesn't start early, doesn't run through its
-  destination, and arrives within the allowed delay.
+- A diversion joins up from origin to destination, doesn't start early, and arrives within the allowed
+  delay. It doesn't run through its destination unless the train's plan does.
 - A train runs to plan if its plan meets no closure, and is stranded only if no route exists.
 - "Planned route closed by" has all the requests in the plan's way, and no other.
 - A stranded train has at least one blocking set. Each set strands it, and no smaller part of the set does.
@@ -121,6 +125,11 @@ and printing the list are only tested, so **the proofs don't protect a closure w
 - Each train under "Track taken by" runs to plan, or was diverted at an earlier turn. Every route that
   the closures leave clashes with one of them, so the train has no free route at its turn.
 - Leave out any one of those trains, and some route clashes with none of the rest.
+
+**Waiting** (src/diversions.stet, src/waiting.stet)
+- If a train could follow its whole plan, with every stop, and arrive no later than its diversion does,
+  then the diversion follows the plan, and enters each section as early as it can. With a headway, that
+  goes by the track that the search is told is held. That it's told of the right trains is only tested.
 
 **Stops** (src/stops.stet)
 - "Stops dropped or cut short" has exactly the stops that the diversion doesn't make, in the planned
@@ -144,14 +153,15 @@ and printing the list are only tested, so **the proofs don't protect a closure w
   are at noon is only tested.
 
 ## What's only tested
-- Reading the files: that each row is taken in, and what its cells mean. That includes a section's ends,
+- Reading the files: that each line is a row, and what its cells mean. That includes a section's ends,
   running time and wires, a closure's section, dates and hours, a departure's time on Czech clocks, the
   sections and stops in a `route`, which names match, and which rows make up one request.
 - That good input is accepted, and bad input refused, and that `--headway` is read as minutes, and
   `--night` as a date.
 - Widening a window that starts or ends in the hour that the clocks skip.
-- Which of the safe diversions is chosen: that it keeps each stop that it can, is the fastest that
-  does, and stays on the planned tracks. With a headway, that it gives way only to trains that hold
+- Which of the safe diversions is chosen when the train leaves its plan: that it keeps each stop that it
+  can, even beyond its last station, and is the fastest that does, and that it takes a planned track
+  where one would serve at the same times. With a headway, that it gives way only to trains that hold
   track at its turn.
 - With `--night`, that the list and the exit code go by that night's trains and requests.
 - The wording and order of the printed list, that it shows every verdict, and the exit codes.
@@ -161,12 +171,25 @@ A minute-by-minute model (src/week.tests) draws files with up to six trains, ran
 clock changes, or with a headway and up to 39 trains, most of them on one night. The command is run on
 them, and each line that it prints is checked (src/audit.tests). So is each night's list, with trains
 around midnight or around noon, and that those lists add up to the whole one.
-The largest test has 3,000 stations, a year of 950 nightly requests, and 10,000 trains, of which half
-are disrupted. It takes about 5 seconds, or 9 with a row for each night. A train that has no way
-round is tried on each night until its deadline, which takes a second or two for a `max_delay` of 999999999.
 
-With a headway, the largest test takes about 4 seconds, even when 2,500 of its trains are crowded out.
-Gridlock is slower, since a train waits for those in its way one by one, and each one that might be to
-blame costs a search. 10,000 long runs in three nights, with 3,300 crowded out by about 19 trains each,
+## How long it takes
+These times are rough. The large tests have a national track of 3,000 stations.
+
+| A year of | No headway | With a headway |
+|-|-|-|
+| 10,000 trains with six stops each, half of them disrupted, and 950 nightly requests | 1 or 2 s, or 3 to 6 with a row for each night | 3 s, even if 2,500 are crowded out |
+| 18,250 trains with 58 stops each, half of them diverted | 5 to 10 s | 8 to 15 s |
+| The same, with `--night` | under 1 s | 8 to 15 s |
+
+Stops that can't be reached cost more. With ten of them on each diverted train, that year took about 20 seconds.
+
+Gridlock is slower too, since a train waits for those in its way one by one, and each one that might be
+to blame costs a search. 10,000 long runs in three nights, with 3,300 crowded out by about 14 trains each,
 took 30 seconds. 13,000 trains with no limit on their delay, all queuing for a line that's full for
-a year, took 80.
+a year, took two minutes.
+
+**One train with a huge `max_delay` can take minutes, if closures that never end keep it from its last
+station or from a stop.** A search that fails tries each night until the deadline, and there are more
+searches for each request to blame and each stop. With a `max_delay` of 999999999, a train that's blocked
+for good by one request took a second or two. One that's blocked by twenty took two minutes, and so did
+one with ten stops cut off for good. More requests or stops take longer still.
