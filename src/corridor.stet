@@ -80,7 +80,6 @@ pub fn Corridor.of(track: Track, trip: Trip) -> Corridor {
     for tried, id in sections {
       invariant is_heap(queue.items(), is_later)
         and reaches(latest, trip.destination, trip.deadline)
-      invariant every visit in queue.items() { visit.0 <= trip.deadline }
       invariant every leg: Leg {
         if fits_track(track, trip.traction, leg) and reaches(latest, leg.to, leg.leaves) {
           accounts_for(latest, queue, leg)

@@ -116,6 +116,8 @@ fn first_free(
   var leg = wanted
   while leg.leaves <= latest {
     invariant leg.leaves > latest or is_put_off(wanted, leg)
+
+    // No time at which the section was clear has been passed over.
     invariant every other: Leg {
       if is_put_off(wanted, other) and is_clear(railway, in_force, traffic, other, latest) {
         leg.leaves <= other.leaves
