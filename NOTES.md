@@ -1,10 +1,5 @@
 # Notes
 
-## Open questions
-- An out-and-back plan with no stop beyond its last station, such as `KO-PCE/1 HK-PCE HK-PCE`, has
-  nothing to keep out there, and a sooner arrival wins. So its diversion still ends on first reaching
-  Pardubice. Should the turn at Hradec Králové count as a stop?
-
 ## Rules that must always hold
 1. A diversion never has a train on a section while that section is closed.
 2. A diversion never sends an electric train onto unwired track.
@@ -48,6 +43,7 @@
   pass its destination to reach a stop, and takes a slower way if that avoids it. It may arrive early.
 - If a train's own plan runs through its last station, its diversion may too, to reach any of its stops.
   It arrives when its last section ends. A stop at that station may still be made after that.
+- Turning back isn't a stop, so an out-and-back plan with no stop at its far end may be cut short.
 - If waiting on its whole plan, with every stop, arrives no later than that diversion, the train does
   that instead. It enters each section as early as its stops, the closures and any headway allow.
 - If a wait or a section takes 12 hours or more, every time in that diversion's rows has its date.
