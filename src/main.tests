@@ -20,7 +20,24 @@ fn with_example(scene: fn()) {
   )
 }
 
-fn run_check() -> CommandResult { run_command("track trains closures") }
+fn run_check(options: Str = "") -> CommandResult { run_command("{options} track trains closures") }
+
+// Runs these trains and requests on the example's track.
+fn run_rows(options: Str, trains: Str, requests: Str) -> CommandResult {
+  write_file("trains", "{trains_header}{trains}")
+  write_file("closures", "{closures_header}{requests}")
+  run_check(options)
+}
+
+// The example's rows for requests such as "V-101 V-207".
+fn example_requests(names: Str) -> Text {
+  rows = closures_file.lines()
+  names.words()
+    .map(
+      name => rows.first_where(row => row.starts_with("{name},")) else panic("the example has it")
+    )
+    .join("\n")
+}
 
 test "the example strands one train and diverts two" with scenarios {
   with_example(() => {
@@ -206,7 +223,7 @@ fn audited_list(week: Week) -> Text {
   write_file("track", week.track_csv())
   write_file("trains", week.trains_csv())
   write_file("closures", week.closures_csv)
-  outcome = run_command("{headway_option(week)} track trains closures")
+  outcome = run_check(headway_option(week))
   expect outcome.stderr == ""
   expect outcome.exit_code == audit.check(week, outcome.stdout)
   outcome.stdout
@@ -229,16 +246,16 @@ test "a train in any year, with any delay, is judged quickly and leaves the othe
   shifts = each("00:00,24:00", "00:00,23:59", "06:00,18:00 18:05,06:00")
   with_example(() => {
     week = Week.from_seed(seed)
-    others = audited_list(week).split_text("\n\n").map(part => part.trim())[1..]
+    others = audit.entries(audited_list(week))
     train = "far,diesel,1.1.{year},23:00,X,shut,{"9".repeat(digits)}\n"
     rows = shifts.words().map(hours => "W,x,shut,1.1.2020,31.12.9999,{hours}\n")
     write_file("track", week.track_csv() + "shut,X,Y,10,no\nspare,X,Y,20,no\n")
     write_file("trains", week.trains_csv() + train)
     write_file("closures", week.closures_csv + rows.join(""))
 
-    printed = run_check().stdout.split_text("\n\n").map(part => part.trim())
-    expect printed[1..printed.size - 1] == others
-    expect printed.last() == """
+    entries = audit.entries(run_check().stdout)
+    expect entries[..entries.size - 1] == others
+    expect entries.last() == """
       DIVERTED far (diesel), 1.1.{year} 23:00 from X to Y
         Planned route closed by: W (x)
         Arrives 1.1.{year} 23:20, 10 min late
@@ -295,15 +312,6 @@ test "a damaged file gives either advice or a complaint" (position: u16, new_byt
   })
 }
 
-// Runs these trains on the example's track, with the first few of its requests.
-fn expect_list(options: Str, trains: Str, requests: Int, expected: CommandResult) {
-  with_example(() => {
-    write_file("trains", "{trains_header}{trains}")
-    write_file("closures", closures_file.lines()[..=requests].join("\n"))
-    expect run_command("{options} track trains closures") == expected
-  })
-}
-
 test "a diversion waits for an oncoming train that runs to plan" with scenarios {
   trains = """
     EN 443,electric,7.1.2027,22:00,Praha,PHA-KO +2 KO-PCE/1 +3 PCE-CT,30
@@ -324,7 +332,9 @@ test "a diversion waits for an oncoming train that runs to plan" with scenarios 
 
     """
 
-  expect_list("--headway 3", trains, requests: 1, expected: CommandResult { stdout })
+  with_example(() => {
+    expect run_rows("--headway 3", trains, example_requests("V-101")) == CommandResult { stdout }
+  })
 }
 
 test "without --headway, it's sent down the same track as if that were empty" with scenarios {
@@ -347,7 +357,9 @@ test "without --headway, it's sent down the same track as if that were empty" wi
 
     """
 
-  expect_list("", trains, requests: 1, expected: CommandResult { stdout })
+  with_example(() => {
+    expect run_rows("", trains, example_requests("V-101")) == CommandResult { stdout }
+  })
 }
 
 test "diversions follow a kept plan and one another, by departure and then by row" with scenarios {
@@ -380,7 +392,9 @@ test "diversions follow a kept plan and one another, by departure and then by ro
 
     """
 
-  expect_list("--headway 5", trains, requests: 1, expected: CommandResult { stdout })
+  with_example(() => {
+    expect run_rows("--headway 5", trains, example_requests("V-101")) == CommandResult { stdout }
+  })
 }
 
 test "a diversion crowds out a later train, which then holds no track" with scenarios {
@@ -411,7 +425,10 @@ test "a diversion crowds out a later train, which then holds no track" with scen
 
     """
 
-  expect_list("--headway 3", trains, requests: 1, expected: CommandResult { exit_code: 1, stdout })
+  with_example(() => {
+    expect run_rows("--headway 3", trains, example_requests("V-101"))
+      == CommandResult { exit_code: 1, stdout }
+  })
 }
 
 test "crowded-out trains come between the stranded and the diverted" with scenarios {
@@ -445,7 +462,10 @@ test "crowded-out trains come between the stranded and the diverted" with scenar
 
     """
 
-  expect_list("--headway 3", trains, requests: 3, expected: CommandResult { exit_code: 1, stdout })
+  with_example(() => {
+    expect run_rows("--headway 3", trains, example_requests("V-101 V-207 V-315"))
+      == CommandResult { exit_code: 1, stdout }
+  })
 }
 
 test "a train goes round if waiting for another would run it into a closure" with scenarios {
@@ -466,7 +486,10 @@ test "a train goes round if waiting for another would run it into a closure" wit
 
     """
 
-  expect_list("--headway 3", trains, requests: 2, expected: CommandResult { stdout })
+  with_example(() => {
+    expect run_rows("--headway 3", trains, example_requests("V-101 V-207"))
+      == CommandResult { stdout }
+  })
 }
 
 test "a clash between two plans that are kept isn't reported" with scenarios {
@@ -480,13 +503,15 @@ test "a clash between two plans that are kept isn't reported" with scenarios {
 
     """
 
-  expect_list("--headway 60", trains, requests: 1, expected: CommandResult { stdout })
+  with_example(() => {
+    expect run_rows("--headway 60", trains, example_requests("V-101")) == CommandResult { stdout }
+  })
 }
 
 test "a headway has to be a whole number of minutes from 1 to 60" with scenarios {
   value = each("0", "61", "-3", "2.5", "3m", "x", "''", "99999999999999999999")
   with_example(() => {
-    outcome = run_command("--headway {value} track trains closures")
+    outcome = run_check("--headway {value}")
     expect outcome.exit_code == 2 and outcome.stdout == "" and outcome.stderr.contains("headway")
   })
 }
@@ -496,7 +521,7 @@ const three_nights = trains_file
   + "R 895,electric,6.1.2027,22:10,Kolín,KO-PCE/1,15\n"
   + "R 899,electric,8.1.2027,22:10,Kolín,KO-PCE/1,15\n"
 
-fn run_night(date: Str) -> CommandResult { run_command("--night '{date}' track trains closures") }
+fn run_night(date: Str) -> CommandResult { run_check("--night '{date}'") }
 
 test "a night has its own trains and requests, however its date is written" with scenarios {
   date =
@@ -536,13 +561,6 @@ test "a night with no trains gets the first line alone" with scenarios {
     expect run_night(date)
       == CommandResult { stdout: "Advisory for the night of {date}, {counts}.\n" }
   })
-}
-
-// Runs these trains and requests on the example's track.
-fn run_rows(options: Str, trains: Str, requests: Str) -> CommandResult {
-  write_file("trains", "{trains_header}{trains}")
-  write_file("closures", "{closures_header}{requests}")
-  run_command("{options} track trains closures")
 }
 
 test "a train waits on its plan if that's as soon, and so leaves room for another" with scenarios {
@@ -651,7 +669,10 @@ test "an out-and-back train runs through its last station, and makes its stops" 
 
     """
 
-  expect_list("", trains, requests: 4, expected: CommandResult { stdout })
+  with_example(() => {
+    expect run_rows("", trains, example_requests("V-101 V-207 V-315 V-420"))
+      == CommandResult { stdout }
+  })
 }
 
 test "it ends at its last station the first time, if it couldn't be back in time" with scenarios {
@@ -859,8 +880,7 @@ fn audit_nights(week: Week) {
   whole = audited_list(week)
   var entries = List<Text>()
   for night in 0..night_count {
-    options = "{headway_option(week)} --night {week.season.date(night)}"
-    outcome = run_command("{options} track trains closures")
+    outcome = run_check("{headway_option(week)} --night {week.season.date(night)}")
     expect outcome.stderr == ""
     expect outcome.exit_code == audit.check_night(week, whole, night, outcome.stdout)
     entries.append(audit.entries(outcome.stdout))
