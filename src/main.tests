@@ -1,42 +1,10 @@
-// These tests run the real main, with the real glibc, on a simulated machine.
-import random
-import unicode
+// The example, and the command's exit codes. Its other tests are in command/, by subject.
 import server/scenarios { CommandResult, run_command, start_command, write_file }
 import ./audit
 import ./samples { closures_header, trains_header }
 import ./week { Week, night_count, noon }
-
-const track_file: Str = embed "../example/track.csv"
-const trains_file: Str = embed "../example/trains.csv"
-const closures_file: Str = embed "../example/closures.csv"
-const advisory: Str = embed "../example/advisory.txt"
-
-fn with_example(scene: fn()) {
-  scenarios.run(
-    main,
-    autostart: false,
-    files: [("track", track_file), ("trains", trains_file), ("closures", closures_file)],
-    scene,
-  )
-}
-
-fn run_check(options: Str = "") -> CommandResult { run_command("{options} track trains closures") }
-
-// Runs these trains and requests on the example's track.
-fn run_rows(options: Str, trains: Str, requests: Str) -> CommandResult {
-  write_file("trains", "{trains_header}{trains}")
-  write_file("closures", "{closures_header}{requests}")
-  run_check(options)
-}
-
-// The example's rows for requests such as "V-101 V-207".
-fn example_requests(names: Str) -> Text {
-  rows = closures_file.lines()
-  names.words()
-    .map(
-      name => rows.first_where(row => row.starts_with("{name},")) else panic("the example has it")
-    )
-    .join("\n")
+import ./command/example {
+  advisory, closures_file, example_requests, run_check, run_rows, trains_file, with_example,
 }
 
 test "the example strands one train and diverts two" with scenarios {
@@ -95,114 +63,6 @@ test "bad input gives no advice, and says where the mistake is" with scenarios {
       exit_code: 2,
       stderr: "closure-check: closures: line 4: there's no such day as 29.2.2027\n",
     }
-  })
-}
-
-fn open_quote_complaint(line: Int) -> CommandResult {
-  rule = "a quoted cell must end on the line where it starts"
-  CommandResult { exit_code: 2, stderr: "closure-check: closures: line {line}: {rule}\n" }
-}
-
-test "two ditto marks don't hide the request between them" with scenarios {
-  with_example(() => {
-    write_file("closures", closures_file.replace("OTV Pardubice", "\"").replace("TO Chlumec", "\""))
-    expect run_check() == open_quote_complaint(3)
-  })
-}
-
-const noted_header = "request,crew,section,first_date,last_date,from,until,note\n"
-
-test "two ditto marks don't hide a request whose row is a cell short" with scenarios {
-  rows = """
-    V-101,TO Kolín,KO-PCE/1,4.1.2027,8.1.2027,22:00,04:30,rails
-    V-207,",KO-PCE/2,7.1.2027,,23:30,04:00
-    V-315,",VO-HK,7.1.2027,10.1.2027,23:00,05:00,sleepers
-    """
-
-  with_example(() => {
-    write_file("closures", noted_header + rows)
-    expect run_check() == open_quote_complaint(3)
-  })
-}
-
-test "a note may have quotes and commas, but not a second line" with scenarios {
-  rows = [
-    `V-101,"TO Kolín",KO-PCE/1,4.1.2027,8.1.2027,22:00,04:30,"rails, ""UIC 60"""`,
-    `V-207,OTV Pardubice,KO-PCE/2,7.1.2027,,23:30,04:00,"wires`,
-    `and masts"`,
-  ]
-
-  with_example(() => {
-    write_file("closures", noted_header + rows.join("\n"))
-    expect run_check() == open_quote_complaint(3)
-  })
-}
-
-test "a quote in the header doesn't hide the requests below it" with scenarios {
-  notes = [`"note`, "", "", `gauge 56"`, ""]
-  rows = closures_file.lines()
-  with_example(() => {
-    write_file("closures", List.filled_by(rows.size, i => "{rows[i]},{notes[i]}\n").join(""))
-    expect run_check() == open_quote_complaint(1)
-  })
-}
-
-test "a station is the same one, whatever can't be seen in its name" with scenarios {
-  (plain, pasted) = each(
-    ("Kolín", "Kolín\u{a0}"),
-    ("Kolín", "Koli\u{301}n"),
-    ("Havlíčkův Brod", "Havlíčkův\u{a0}Brod"),
-    ("Havlíčkův Brod", "Havlíč\u{ad}kův Brod"),
-  )
-
-  row = "KO-HB,Kolín,Havlíčkův Brod"
-  with_example(() => {
-    write_file("track", track_file.replace(row, row.replace(plain, pasted)))
-    expect run_check() == CommandResult { exit_code: 1, stdout: advisory }
-  })
-}
-
-test "a direction mark doesn't make a second station, or show in the list" with scenarios {
-  marked = track_file
-    .replace("KO-PCE/2,Kolín", "KO-PCE/2,Kolín\u{200e}")
-    .replace("VO-HK,Velký Osek", "VO-HK,\u{202a}Velký Osek\u{202c}")
-    .replace("HB-PCE,Havlíčkův", "HB-PCE,\u{2066}Havlíčkův\u{2069}")
-
-  with_example(() => {
-    write_file("track", marked)
-    write_file("closures", closures_file.replace("V-207", "V-207\u{200f}"))
-    expect run_check() == CommandResult { exit_code: 1, stdout: advisory }
-  })
-}
-
-// Puts in characters that make no difference to the eye.
-fn disguised(text: Str, edit rng: random.Rng) -> Text {
-  var out = ""
-  for c in text.chars {
-    if rng.below(8) > 0 or c == '\n' {
-      out.push_char(c)
-      continue
-    }
-
-    forms: List<Text> = match c {
-      ' ' => ["\u{a0}", "\u{202f}", "\u{2009}"]
-      ',' => [",\u{a0}", "\u{a0},", "\u{a0} , \u{202f}"]
-      else => [unicode.nfd("{c}"), "{c}\u{ad}", "\u{200b}{c}", "{c}\u{2060}", "\u{feff}{c}"]
-    }
-
-    out.add(forms[rng.below(forms.size)])
-  }
-
-  out
-}
-
-test "files that look the same give the same list" (seed: u32) with scenarios {
-  with_example(() => {
-    var rng = random.new(seed)
-    write_file("track", disguised(track_file, edit rng))
-    write_file("trains", disguised(trains_file, edit rng))
-    write_file("closures", disguised(closures_file, edit rng))
-    expect run_check() == CommandResult { exit_code: 1, stdout: advisory }
   })
 }
 
@@ -291,24 +151,6 @@ test "it's the model's on 100 busy weeks, where trains are crowded out by one or
     for seed in 0..100 { printed.add(audited_list(Week.busy_from_seed(u32(seed)))) }
     lists = printed.lines().filter(line => line.starts_with("  Track taken by"))
     for size in 1..=3 { expect lists.count(line => line.count("(") == size) >= 10 }
-  })
-}
-
-// Changes one byte of a file, or cuts the file off there.
-test "a damaged file gives either advice or a complaint" (position: u16, new_byte: u8?)
-    with scenarios {
-  (name, text) = each(("track", track_file), ("trains", trains_file), ("closures", closures_file))
-  var damaged = copy text.bytes
-  index = damaged.size - 1 - Int(position) % damaged.size
-  if new_byte is some(byte) { damaged[index] = byte } else { damaged.truncate(index) }
-  with_example(() => {
-    write_file(name, damaged)
-    outcome = run_check()
-    if outcome.stdout.is_empty() {
-      expect outcome.exit_code == 2 and outcome.stderr.starts_with("closure-check: ")
-    } else {
-      expect outcome.exit_code == if outcome.stdout.contains("\nSTRANDED") { 1 } else { 0 }
-    }
   })
 }
 
