@@ -2,7 +2,11 @@
 import random
 import unicode
 import server/scenarios { CommandResult, write_file }
-import ./example { advisory, closures_file, run_check, track_file, trains_file, with_example }
+import ../samples { trains_header }
+import ./example {
+  advisory, closures_file, example_requests, run_check, run_rows, track_file, trains_file,
+  with_example,
+}
 
 const noted_header = "request,crew,section,first_date,last_date,from,until,note\n"
 
@@ -127,5 +131,126 @@ test "a damaged file gives either advice or a complaint" (position: u16, new_byt
     } else {
       expect outcome.exit_code == if outcome.stdout.contains("\nSTRANDED") { 1 } else { 0 }
     }
+  })
+}
+
+test "a spreadsheet's export is read, with its own order of columns and its notes" with scenarios {
+  rows = [
+    "\u{feff}Crew;Request;Section;First_date;Last_date;From;Until;Note",
+    "TO Kolín;V-101;KO-PCE/1;4.1.2027;8.1.2027;22:00;04:30;rails, sleepers",
+    `OTV Pardubice;V-207;KO-PCE/2;7.1.2027;;23:30;04:00;"wires; masts"`,
+    "TO Chlumec;V-315;VO-HK;7.1.2027;10.1.2027;23:00;05:00;",
+    "TO Choceň;V-420;PCE-CT;9.1.2027;;01:00;04:00;",
+  ]
+
+  with_example(() => {
+    write_file("closures", rows.join("\r\n") + "\r\n")
+    expect run_check() == CommandResult { exit_code: 1, stdout: advisory }
+  })
+}
+
+test "a station with a control character stops the run" with scenarios {
+  rule = "a station's name can't have a control character or a line separator"
+  with_example(() => {
+    write_file("track", track_file.replace("KO-PCE/2,Kolín", "KO-PCE/2,Kolín\u{1}"))
+    expect run_check()
+      == CommandResult { exit_code: 2, stderr: "closure-check: track: line 6: {rule}\n" }
+  })
+}
+
+test "a departure in the hour that the clocks skip stops the run" with scenarios {
+  stderr = "closure-check: trains: line 2: Czech clocks never show 02:30 on 2027-03-28\n"
+  with_example(() => {
+    write_file("trains", "{trains_header}Os 1,electric,28.3.2027,02:30,Pardubice,PCE-CT,30\n")
+    expect run_check() == CommandResult { exit_code: 2, stderr }
+  })
+}
+
+test "two crews' requests of one name are blamed separately" with scenarios {
+  trains = "Os 1,electric,7.1.2027,23:00,Pardubice,PCE-CT,30"
+  requests = """
+    V-1,TO Choceň,PCE-CT,7.1.2027,,22:00,04:00
+    V-1,OTV Pardubice,PCE-CT,7.1.2027,,23:00,02:00
+    """
+
+  stdout = """
+    Advisory for 1 train and 2 requests: 1 stranded, 0 diverted, 0 as planned.
+
+    STRANDED Os 1 (electric), 7.1.2027 23:00 from Pardubice to Česká Třebová
+      No route arrives by 8.1.2027 00:10, 30 min late
+      Blocked outright by: V-1 (OTV Pardubice)
+      Blocked outright by: V-1 (TO Choceň)
+      No single withdrawal frees it
+
+    """
+
+  with_example(() => {
+    expect run_rows("", trains, requests) == CommandResult { exit_code: 1, stdout }
+  })
+}
+
+test "a weekend in one row closes only its nights" with scenarios {
+  trains = """
+    Os 1,electric,9.1.2027,10:00,Pardubice,PCE-CT,30
+    Pn 2,diesel,10.1.2027,15:00,Kolín,KO-PCE/1 PCE-CT,900
+    """
+
+  requests = "V-1,TO Choceň,PCE-CT,8.1.2027,11.1.2027,22:00,04:00"
+  stdout = "Advisory for 2 trains and 1 request: 0 stranded, 0 diverted, 2 as planned.\n"
+  with_example(() => {
+    expect run_rows("", trains, requests) == CommandResult { stdout }
+  })
+}
+
+test "a weekend with rows for its evening, days and morning is closed throughout" with scenarios {
+  trains = """
+    Os 1,electric,9.1.2027,10:00,Pardubice,PCE-CT,30
+    Pn 2,diesel,10.1.2027,15:00,Kolín,KO-PCE/1 PCE-CT,900
+    """
+
+  requests = """
+    V-1,TO Choceň,PCE-CT,8.1.2027,,22:00,24:00
+    V-1,TO Choceň,PCE-CT,9.1.2027,10.1.2027,00:00,24:00
+    V-1,TO Choceň,PCE-CT,11.1.2027,,00:00,04:00
+    """
+
+  stdout = """
+    Advisory for 2 trains and 1 request: 1 stranded, 1 diverted, 0 as planned.
+
+    STRANDED Os 1 (electric), 9.1.2027 10:00 from Pardubice to Česká Třebová
+      No route arrives by 9.1.2027 11:10, 30 min late
+      Blocked outright by: V-1 (TO Choceň)
+      Freed by withdrawing any one of: V-1 (TO Choceň)
+
+    DIVERTED Pn 2 (diesel), 10.1.2027 15:00 from Kolín to Česká Třebová
+      Planned route closed by: V-1 (TO Choceň)
+      Arrives 11.1.2027 04:40, 755 min late
+        10.1.2027 15:00  10.1.2027 15:25  KO-PCE/1  Kolín to Pardubice
+        10.1.2027 15:25  11.1.2027 04:00  (wait)    Pardubice
+        11.1.2027 04:00  11.1.2027 04:40  PCE-CT    Pardubice to Česká Třebová
+
+    """
+
+  with_example(() => {
+    expect run_rows("", trains, requests) == CommandResult { exit_code: 1, stdout }
+  })
+}
+
+test "a line that's listed once for each direction is a double line" with scenarios {
+  trains = "Os 1,electric,9.1.2027,02:00,Pardubice,PCE-CT,0"
+  stdout = """
+    Advisory for 1 train and 1 request: 0 stranded, 1 diverted, 0 as planned.
+
+    DIVERTED Os 1 (electric), 9.1.2027 02:00 from Pardubice to Česká Třebová
+      Planned route closed by: V-420 (TO Choceň)
+      Arrives 9.1.2027 02:40, on time
+        02:00  02:40  CT-PCE  Pardubice to Česká Třebová
+
+    """
+
+  with_example(() => {
+    expect run_rows("", trains, example_requests("V-420")).exit_code == 1
+    write_file("track", track_file + "CT-PCE,Česká Třebová,Pardubice,40,yes\n")
+    expect run_check() == CommandResult { stdout }
   })
 }

@@ -136,3 +136,52 @@ test "it ends at its last station the first time, if it couldn't be back in time
     expect run_rows("", trains, requests) == CommandResult { stdout }
   })
 }
+
+test "an out-and-back plan is cut short unless it stops at its far end" with scenarios {
+  trains = """
+    Mn 1,electric,7.1.2027,22:00,Kolín,KO-PCE/1 HK-PCE HK-PCE,120
+    Mn 2,electric,7.1.2027,22:10,Kolín,KO-PCE/1 HK-PCE +1 HK-PCE,120
+    """
+
+  requests = example_requests("V-101 V-207 V-315 V-420")
+  stdout = """
+    Advisory for 2 trains and 4 requests: 0 stranded, 2 diverted, 0 as planned.
+
+    DIVERTED Mn 1 (electric), 7.1.2027 22:00 from Kolín to Pardubice
+      Planned route closed by: V-101 (TO Kolín)
+      Arrives 7.1.2027 22:25, 36 min early
+        22:00  22:25  KO-PCE/2  Kolín to Pardubice
+
+    DIVERTED Mn 2 (electric), 7.1.2027 22:10 from Kolín to Pardubice
+      Planned route closed by: V-101 (TO Kolín)
+      Arrives 7.1.2027 23:12, on time
+        22:10  22:35  KO-PCE/2  Kolín to Pardubice
+        22:35  22:53  HK-PCE    Pardubice to Hradec Králové
+        22:53  22:54  (wait)    Hradec Králové
+        22:54  23:12  HK-PCE    Hradec Králové to Pardubice
+
+    """
+
+  with_example(() => {
+    expect run_rows("", trains, requests) == CommandResult { stdout }
+  })
+}
+
+test "a train waits out a closure that ends in the repeated hour" with scenarios {
+  trains = "Os 1,electric,31.10.2027,02:40 CEST,Pardubice,PCE-CT,50"
+  requests = "V-1,TO Choceň,PCE-CT,30.10.2027,,22:00,02:30"
+  stdout = """
+    Advisory for 1 train and 1 request: 0 stranded, 1 diverted, 0 as planned.
+
+    DIVERTED Os 1 (electric), 31.10.2027 02:40 CEST from Pardubice to Česká Třebová
+      Planned route closed by: V-1 (TO Choceň)
+      Arrives 31.10.2027 03:10, 50 min late
+        02:40 CEST  02:30 CET  (wait)  Pardubice
+        02:30 CET   03:10      PCE-CT  Pardubice to Česká Třebová
+
+    """
+
+  with_example(() => {
+    expect run_rows("", trains, requests) == CommandResult { stdout }
+  })
+}
