@@ -1,5 +1,5 @@
-import ./model { Night }
-import ./samples { at, closed, describe, read_night, train }
+import ./model { Trial }
+import ./samples { at, closed, describe, read_trial, train }
 
 fn verdict_with(lines: [Str]) -> Verdict {
   advise(closed(lines), [train("T,electric,7.1.2027,22:00,A,ab +5 bc,30")])[0]
@@ -53,30 +53,30 @@ test "a stranded train holds nothing of its plan" {
 
 fn minute(moment: Moment) -> Int { (moment - at("23:30")) / 1m }
 
-fn is_plan_open(night: Night, granted: [Int]) -> Bool {
-  leaves_stop = night.links[0].minutes + night.stop
-  night.can_enter(granted, 0, 0)
-    and night.can_enter(granted, 1, leaves_stop)
-    and night.can_enter(granted, 2, leaves_stop + night.links[1].minutes)
+fn is_plan_open(trial: Trial, granted: [Int]) -> Bool {
+  leaves_stop = trial.links[0].minutes + trial.stop
+  trial.can_enter(granted, 0, 0)
+    and trial.can_enter(granted, 1, leaves_stop)
+    and trial.can_enter(granted, 2, leaves_stop + trial.links[1].minutes)
 }
 
 test "the verdict is the model's" (seed: u32) {
-  night = Night.from_seed(seed)
-  (railway, planned) = read_night(night)
+  trial = Trial.from_seed(seed)
+  (railway, planned) = read_trial(trial)
   granted = List.filled_by(model.request_count, request => request)
   verdict = advise(railway, [planned])[0]
-  expect (verdict is :as_planned) == is_plan_open(night, granted)
-  expect (verdict is :stranded(_)) == (night.first_arrival(granted) is none)
+  expect (verdict is :as_planned) == is_plan_open(trial, granted)
+  expect (verdict is :stranded(_)) == (trial.first_arrival(granted) is none)
   match verdict {
     :as_planned => {}
     :diverted(diversion, _) => for leg in diversion.legs {
-      expect night.can_enter(granted, Int(leg.section), minute(leg.enters))
-      expect 0 <= minute(leg.enters) and minute(leg.leaves) <= night.deadline()
+      expect trial.can_enter(granted, Int(leg.section), minute(leg.enters))
+      expect 0 <= minute(leg.enters) and minute(leg.leaves) <= trial.deadline()
     }
     :crowded_out(_, _) => panic("a train that's alone has all the track")
     :stranded(blockage) => for request in granted {
       expect blockage.remedies.has(RequestId(request))
-        == (night.first_arrival(granted.filter(other => other != request)) is not none)
+        == (trial.first_arrival(granted.filter(other => other != request)) is not none)
     }
   }
 }

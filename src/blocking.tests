@@ -1,5 +1,5 @@
-import ./model { Night }
-import ./samples { closed, read_night, train }
+import ./model { Trial }
+import ./samples { closed, read_trial, train }
 
 // Each set lists the positions of its lines. The train leaves A for C at 22:00.
 fn blamed(traction: Str, lines: [Str]) -> List<List<Int>> {
@@ -32,13 +32,13 @@ test "a train that's blocked twice over has two sets" {
 test "in the model, each set strands the train, needs every member, and leaves nothing that does" {
   var combinations = 0
   for seed in 0..1000 {
-    night = Night.from_seed(u32(seed))
-    (railway, planned) = read_night(night)
+    trial = Trial.from_seed(u32(seed))
+    (railway, planned) = read_trial(trial)
     var unnamed = List.filled_by(model.request_count, request => request)
     for set in numbered_sets(railway, planned.trip) {
-      expect night.first_arrival(set) is none
+      expect trial.first_arrival(set) is none
       for member in set {
-        expect night.first_arrival(set.filter(other => other != member)) is not none
+        expect trial.first_arrival(set.filter(other => other != member)) is not none
         expect unnamed.has(member)
       }
 
@@ -46,7 +46,7 @@ test "in the model, each set strands the train, needs every member, and leaves n
       if set.size > 1 { combinations += 1 }
     }
 
-    expect night.first_arrival(unnamed) is not none
+    expect trial.first_arrival(unnamed) is not none
   }
 
   expect combinations > 100

@@ -14,14 +14,14 @@ pub data Request { name: Text, crew: Text }
 // One row of the file: a request closes a section for the same hours on each date in a range.
 data Booking { request: RequestId, section: SectionId, first: Date, last: Date, hours: Hours }
 
-// A section may have a row for every night, so its list holds just enough to pass over one.
+// A section may have a row for every date, so its list holds just enough to pass over one.
 type Entry { span: Window, booking: Frozen<Booking> }
   claim @span == @booking.hours.span(@booking.first, @booking.last)
 
-// One night of a request, on one section.
+// One window of a request, on one section.
 pub data Closure { request: RequestId, window: Window }
 
-// The rows are kept as they're written, since one of them may ask for millions of nights.
+// The rows are kept as they're written, since one of them may ask for millions of closures.
 pub type Closures {
   pub readonly requests: List<Request> = [],
   by_section: Map<SectionId, List<Entry>> = Map(),
@@ -37,12 +37,12 @@ spec fn any_asks_for(entries: [Entry], closure: Closure) -> Bool {
   any entry in entries { entry.booking.asks_for(closure) }
 }
 
-// Some row asks for this night on this section.
+// Some row asks for this closure on this section.
 pub spec fn Closures.is_booked(self, section: SectionId, closure: Closure) -> Bool {
   any_asks_for(@on(section), closure)
 }
 
-// The nights of the requests in force that close a section at some time in this period.
+// The closures of a section, by the requests in force, that overlap this period.
 pub fn Closures.during(
   self,
   in_force: Set<RequestId>,
@@ -56,21 +56,21 @@ pub fn Closures.during(
         and closure.window.overlaps(period))
   }
 
-  var nights = List<Closure>()
+  var found = List<Closure>()
   for tried, entry in @on(section) {
     invariant every closure: Closure {
-      nights.has(closure)
+      found.has(closure)
         == (any_asks_for(@on(section)[..tried], closure)
           and in_force.has(closure.request)
           and closure.window.overlaps(period))
     }
 
     if entry.span.overlaps(period) and in_force.has(entry.booking.request) {
-      nights.extend(entry.booking.during(period))
+      found.extend(entry.booking.during(period))
     }
   }
 
-  nights
+  found
 }
 
 fn Booking.during(self, period: Window) -> List<Closure> {
@@ -146,7 +146,7 @@ fn read_booking(row: Row, track: Track, request: RequestId) -> Booking {
 }
 
 fn Closures.add(edit self, booking: Booking) {
-  // No night that was asked for is lost, and none is made up.
+  // No closure that was asked for is lost, and none is made up.
   claim every section: SectionId, closure: Closure {
     @is_booked(section, closure)
       == ((old self).is_booked(section, closure)

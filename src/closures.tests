@@ -5,13 +5,13 @@ import ./samples { at, closures_header, small_track }
 fn read_rows(rows: Str) -> Closures { Closures.read("{closures_header}{rows}", small_track()) }
 
 // From the start of 7.1.2027 to the end of the next day.
-fn nights(closures: Closures, section: Str) -> List<Closure> {
+fn closures_of(closures: Closures, section: Str) -> List<Closure> {
   period = Window { start: at("00:00"), end: at("00:00") + 48h }
   closures.during(closures.all_requests(), small_track().section_named(section), period)
 }
 
 fn starts(row: Str) -> List<Text> {
-  nights(read_rows(row), "ab").map(closure => czech_time.show(closure.window.start))
+  closures_of(read_rows(row), "ab").map(closure => czech_time.show(closure.window.start))
 }
 
 test "a window starts on each date from the first to the last" {
@@ -20,17 +20,18 @@ test "a window starts on each date from the first to the last" {
   expect starts("V,x,bc,7.1.2027,,22:00,04:00").is_empty()
 }
 
-test "an endless request gives the nights in a period, including the one that starts before it" {
+test "an endless request gives the closures in a period, including the one that starts before it" {
   expect starts("V,x,ab,1.1.1000,31.12.9999,22:00,04:00")
     == ["6.1.2027 22:00", "7.1.2027 22:00", "8.1.2027 22:00"]
 }
 
 test "rows are one request only if they have the same name and the same crew" {
-  night = "7.1.2027,,22:00,04:00\n"
-  closures = read_rows("V,x,ab,{night}V,y,ab,{night}V,x,bc,{night}")
+  when = "7.1.2027,,22:00,04:00\n"
+  closures = read_rows("V,x,ab,{when}V,y,ab,{when}V,x,bc,{when}")
   expect closures.requests == [Request { name: "V", crew: "x" }, Request { name: "V", crew: "y" }]
-  expect ["ab", "bc"].map(section => nights(closures, section).map(found => Int(found.request)))
-    == [[0, 1], [0]]
+  expect ["ab", "bc"].map(
+    section => closures_of(closures, section).map(found => Int(found.request))
+  ) == [[0, 1], [0]]
 }
 
 // From 12:00 on 7.1.2027 to 12:00 on the next day.

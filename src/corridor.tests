@@ -1,7 +1,7 @@
 import ./closures { Closures }
 import ./diversions
-import ./model { Night }
-import ./samples { at, read_night, small_track, train }
+import ./model { Trial }
+import ./samples { at, read_trial, small_track, train }
 import ./search { fastest_route }
 import ./traffic { Traffic, no_traffic }
 import ./week { Week }
@@ -15,7 +15,7 @@ test "a station is in the corridor for as long as the train could finish from it
 }
 
 test "a search finds the very same route with a corridor as without" (seed: u32) {
-  (railway, planned) = read_night(Night.from_seed(seed))
+  (railway, planned) = read_trial(Trial.from_seed(seed))
   in_force = railway.closures.all_requests()
   corridor = Corridor.of(railway.track, planned.trip)
   expect fastest_route(railway, in_force, no_traffic, planned.trip, corridor)

@@ -1,5 +1,5 @@
-// A slow model of one train on one night, which shares no code with the program. Times are minutes
-// after 23:30, so most nights cross midnight.
+// A slow model of one train on a small railway, which shares no code with the program. Times are
+// minutes after 23:30, so most trials cross midnight.
 import random
 
 const station_count = 5
@@ -11,7 +11,8 @@ const planned_sections = 3
 pub data Link { from: Int, to: Int, minutes: Int, is_wired: Bool }
 pub data Work { request: Int, link: Int, start: Int, end: Int }
 
-pub data Night {
+// A railway with its closures and one train, drawn at random.
+pub data Trial {
   links: List<Link>,
   works: List<Work>,
   is_electric: Bool,
@@ -19,7 +20,7 @@ pub data Night {
   max_delay: Int,
 }
 
-pub fn Night.from_seed(seed: u32) -> Night {
+pub fn Trial.from_seed(seed: u32) -> Trial {
   var rng = random.new(seed), links = List<Link>(), works = List<Work>()
   for from in 0..planned_sections {
     links.push(Link { from, to: from + 1, minutes: 1 + rng.below(9), is_wired: true })
@@ -37,7 +38,7 @@ pub fn Night.from_seed(seed: u32) -> Night {
     works.push(Work { request: number % request_count, link: rng.below(links.size), start, end })
   }
 
-  Night {
+  Trial {
     links,
     works,
     is_electric: rng.below(2) == 0,
@@ -46,11 +47,11 @@ pub fn Night.from_seed(seed: u32) -> Night {
   }
 }
 
-pub fn Night.deadline(self) -> Int {
+pub fn Trial.deadline(self) -> Int {
   @links[..planned_sections].sum(link => link.minutes) + @stop + @max_delay
 }
 
-pub fn Night.can_enter(self, granted: [Int], link: Int, minute: Int) -> Bool {
+pub fn Trial.can_enter(self, granted: [Int], link: Int, minute: Int) -> Bool {
   if @is_electric and not @links[link].is_wired { return false }
   for occupied in minute..minute + @links[link].minutes {
     for work in @works {
@@ -64,7 +65,7 @@ pub fn Night.can_enter(self, granted: [Int], link: Int, minute: Int) -> Bool {
 }
 
 // Follows every place where the train could be, a minute at a time.
-pub fn Night.first_arrival(self, granted: [Int]) -> Int? {
+pub fn Trial.first_arrival(self, granted: [Int]) -> Int? {
   var places = Set.of([(0, 0)])
   for minute in 0..=@deadline() {
     if places.has((planned_sections, minute)) { return minute }
@@ -88,7 +89,7 @@ fn clock(minute: Int) -> Text {
   "{of_day / 60}:{(of_day % 60).zero_pad(2)}"
 }
 
-pub fn Night.track_csv(self) -> Text {
+pub fn Trial.track_csv(self) -> Text {
   var text = "section,from,to,minutes,wired\n"
   for number, link in @links {
     wired = if link.is_wired { "yes" } else { "no" }
@@ -98,14 +99,14 @@ pub fn Night.track_csv(self) -> Text {
   text
 }
 
-pub fn Night.trains_csv(self) -> Text {
+pub fn Trial.trains_csv(self) -> Text {
   traction = if @is_electric { "electric" } else { "diesel" }
   stop = if @stop > 0 { "+{@stop}" } else { "" }
   "train,traction,date,departs,from,route,max_delay\n"
     + "T,{traction},7.1.2027,{clock(0)},0,s0 {stop} s1 s2,{@max_delay}\n"
 }
 
-pub fn Night.closures_csv(self) -> Text {
+pub fn Trial.closures_csv(self) -> Text {
   var text = "request,crew,section,first_date,last_date,from,until\n"
   for work in @works {
     text.add("V{work.request},crew,s{work.link},7.1.2027,,{clock(work.start)},{clock(work.end)}\n")

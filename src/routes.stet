@@ -27,7 +27,7 @@ pub fn arrival(legs: [Leg]) -> Moment {
   legs.last()?.leaves else panic("no trip ends where it starts")
 }
 
-// The nights of the requests in force that close the leg's section while the train is on it.
+// The closures of the leg's section, by the requests in force, while the train is on it.
 pub fn Leg.runs_into(self, closures: Closures, in_force: Set<RequestId>) -> List<Closure> {
   claim result.is_empty() == is_open(closures, in_force, self)
 
@@ -46,11 +46,11 @@ pub spec fn is_open(closures: Closures, in_force: Set<RequestId>, leg: Leg) -> B
 // The request closes a section while one of these legs is on it.
 pub spec fn is_in_the_way(closures: Closures, request: RequestId, legs: [Leg]) -> Bool {
   any leg in legs {
-    any night: Closure {
-      closures.is_booked(leg.section, night)
-        and night.request == request
-        and night.window.start < leg.leaves
-        and leg.enters < night.window.end
+    any closure: Closure {
+      closures.is_booked(leg.section, closure)
+        and closure.request == request
+        and closure.window.start < leg.leaves
+        and leg.enters < closure.window.end
     }
   }
 }

@@ -8,7 +8,7 @@
 import ./calendar
 import ./closures { Closures }
 import ./czech_time
-import ./model { Night }
+import ./model { Trial }
 import ./routes { Leg, Railway }
 import ./timetable { Train }
 import ./track { Track }
@@ -70,10 +70,10 @@ pub fn requested(rows: Str) -> Railway {
   Railway { closures: Closures.read("{closures_header}{rows}", track), track }
 }
 
-// Reads a night of the model as the program would.
-pub fn read_night(night: Night) -> (Railway, Train) {
-  track = Track.read(night.track_csv())
-  trains = timetable.read(night.trains_csv(), track)
-  closures = Closures.read(night.closures_csv(), track)
+// Reads a trial of the model as the program would.
+pub fn read_trial(trial: Trial) -> (Railway, Train) {
+  track = Track.read(trial.track_csv())
+  trains = timetable.read(trial.trains_csv(), track)
+  closures = Closures.read(trial.closures_csv(), track)
   (Railway { track, closures }, trains[0])
 }

@@ -1,6 +1,6 @@
 // Finds the route that arrives first, by Dijkstra's algorithm. A train may wait at any station, so
 // reaching one earlier never hurts, and one time for each station is enough. A station is visited
-// again when a closure beside it ends or another train clears the track, so no night after the
+// again when a closure beside it ends or another train clears the track, so no closure after the
 // train's arrival is ever waited out.
 import ./closures { RequestId }
 import ./corridor { Corridor, everywhere, has_route }
@@ -141,7 +141,7 @@ spec fn Search.improves_on(self, before: Search) -> Bool {
     }
 }
 
-// Closures that end together queue the same visit, and its copies would multiply night by night.
+// Closures that end together queue the same visit, and its copies would multiply day by day.
 fn Search.next_visit(edit self) -> Visit? {
   claim if result is none { @queue.is_empty() }
   claim every visit: Visit {

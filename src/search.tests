@@ -1,6 +1,6 @@
 import ./closures { RequestId }
-import ./model { Night }
-import ./samples { at, closed, describe, holding, read_night, requested, train }
+import ./model { Trial }
+import ./samples { at, closed, describe, holding, read_trial, requested, train }
 import ./traffic { no_traffic }
 
 // The train is planned to leave A at 22:00, and to reach C at 22:20.
@@ -65,8 +65,8 @@ test "a train needs a gap that's clear of both trains and closures" {
 }
 
 test "it arrives as early as the model does" (seed: u32) {
-  night = Night.from_seed(seed)
-  (railway, planned) = read_night(night)
+  trial = Trial.from_seed(seed)
+  (railway, planned) = read_trial(trial)
   for count in 0..=model.request_count {
     granted = List.filled_by(count, request => request)
     legs = fastest_route(
@@ -76,6 +76,6 @@ test "it arrives as early as the model does" (seed: u32) {
       planned.trip,
     )
     expect legs.map(found => (found[found.size - 1].leaves - at("23:30")) / 1m)
-      == night.first_arrival(granted)
+      == trial.first_arrival(granted)
   }
 }

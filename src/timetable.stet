@@ -72,7 +72,7 @@ data Row {
 
 Row is csv.Csv
 
-// Every train arrives before this, so that the morning after its last night still has a date.
+// Every train arrives before this, so that any window that it meets ends on a date that exists.
 pub const end_of_calendar = Date { year: 9999, month: 12, day: 30 }.start_of_day()
 
 pub fn read(text: Str, track: Track) -> List<Train> {

@@ -6,10 +6,10 @@ fn complaint(row: Str) -> Text {
 }
 
 test "a plan is timed from its sections and stops, past midnight" {
-  night = train("R 1,electric,7.1.2027,23:45,C,bc +10 ab,20")
-  expect describe(night.plan) == "bc 23:45-23:55, ab 00:05-00:15"
-  expect night.trip.destination == small_track().station_named("A")
-  expect czech_time.show(night.trip.deadline) == "8.1.2027 00:35"
+  late = train("R 1,electric,7.1.2027,23:45,C,bc +10 ab,20")
+  expect describe(late.plan) == "bc 23:45-23:55, ab 00:05-00:15"
+  expect late.trip.destination == small_track().station_named("A")
+  expect czech_time.show(late.trip.deadline) == "8.1.2027 00:35"
 }
 
 test "two stops in a row add up" {

@@ -194,7 +194,7 @@ pub fn blocked_until(
     }
   }
 
-  leg.runs_into(railway.closures, in_force).map(night => night.window.end).max()
+  leg.runs_into(railway.closures, in_force).map(closure => closure.window.end).max()
     else traffic.in_the_way(leg).map(hold => hold.clears_for(leg, traffic.headway)).max()
 }
 

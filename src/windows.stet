@@ -10,7 +10,7 @@ pub data Window { start: Moment, end: Moment }
 // A train may leave a section just as it closes, or enter just as it opens.
 pub fn Window.overlaps(self, other: Window) -> Bool { @start < other.end and other.start < @end }
 
-// The same hours every night, such as 22:00 to 04:30.
+// The same hours on each date, such as 22:00 to 04:30.
 pub type Hours { from: TimeOfDay, until: TimeOfDay }
 
 pub fn Hours.read(from: Str, until: Str) -> Hours {
@@ -62,7 +62,7 @@ pub fn Hours.starting_on(self, date: Date) -> Window {
 
   (start, _) = czech_time.readings(date, @from)
 
-  // The calendar's last night has no morning. Every train has arrived before it.
+  // The calendar's last date has no day after it. Every train has arrived by then.
   end_date = date.plus_days(if @ends_next_day() { 1 } else { 0 })
     else return Window { start, end: date.start_of_day() + @latest_end() }
   (_, end) = czech_time.readings(end_date, @until)

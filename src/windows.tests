@@ -25,7 +25,7 @@ test "a window that could be empty or a whole day is refused" {
   expect Hours.read("4:00", "04:00") fails Mistake { .. }
 }
 
-test "a night is an hour shorter in spring, and an hour longer in autumn" {
+test "a window is an hour shorter in spring, and an hour longer in autumn" {
   expect shown("27.3.2027", "22:00", "04:00") == "27.3.2027 22:00 to 28.3.2027 04:00, 300"
   expect shown("30.10.2027", "22:00", "04:00") == "30.10.2027 22:00 to 31.10.2027 04:00, 420"
 }
@@ -40,17 +40,17 @@ test "no window that overlaps the period is skipped, even as the clocks change" 
   first = read_date(each("26.3.2027", "29.10.2027"))
   last = first.plus_days(3) else panic("that's a date")
   hours = Hours.read(each("00:00", "02:30", "23:59"), each("00:01", "02:29", "23:58", "24:00"))
-  every_night = first.through(last).map(date => hours.starting_on(date))
+  all_windows = first.through(last).map(date => hours.starting_on(date))
   for hour in -30..150 {
     start = first.start_of_day() + hour * 1h
     for end in [start + 1m, start + 30h] {
       expect hours.windows_in(Window { start, end }, first, last)
-        == every_night.filter(window => max(window.start, start) < min(window.end, end))
+        == all_windows.filter(window => max(window.start, start) < min(window.end, end))
     }
   }
 }
 
-test "a night is kept even if a clock change carries its end into a third day" {
+test "a window is kept even if a clock change carries its end into a third day" {
   // On 30.4.1916 the clocks went from 23:00 to 00:00.
   date = read_date("29.4.1916")
   hours = Hours.read("23:45", "23:30")
@@ -58,7 +58,7 @@ test "a night is kept even if a clock change carries its end into a third day" {
   expect hours.windows_in(Window { start, end: start + 10m }, date, date).size == 1
 }
 
-test "a request may run to the calendar's last night" {
+test "a request may run to the calendar's last date" {
   start = czech_time.read_moment(read_date("29.12.9999"), "23:00")
   period = Window { start, end: start + 10m }
   windows =
