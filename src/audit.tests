@@ -25,15 +25,19 @@ pub fn check(week: Week, printed: Str) -> Int {
     }
   }
 
-  trains = runs.size.with_noun("train", "trains")
-  requests = week.requests.size.with_noun("request", "requests")
-  summary = "Advisory for {trains} and {requests}: {stranded.size} stranded, "
-    + (if week.headway is none { "" } else { "{crowded_out} crowded out, " })
-    + "{diverted} diverted, {kept.size} as planned."
-  expect paragraphs[0] == [summary[..]]
+  counts = Counts {
+    trains: runs.size,
+    requests: week.requests.size,
+    stranded: stranded.size,
+    crowded_out,
+    diverted,
+    kept: kept.size,
+  }
+
+  expect paragraphs[0].join("\n") == first_line(week, none, counts)
   expect paragraphs.size == 1 + stranded.size + crowded_out + diverted
 
-  if stranded.is_empty() and crowded_out == 0 { 0 } else { 1 }
+  counts.exit_code()
 }
 
 // The paragraphs after the first line, one for each disrupted train.
@@ -48,19 +52,40 @@ pub fn check_night(week: Week, whole: Str, night: Int, printed: Str) -> Int {
   listed = entries(whole).filter(entry => runs.any(run => entry.contains(heading(week, run))))
   expect entries(printed) == listed
 
-  stranded = listed.count(entry => entry.starts_with("STRANDED"))
-  crowded_out = listed.count(entry => entry.starts_with("CROWDED OUT"))
-  diverted = listed.count(entry => entry.starts_with("DIVERTED"))
-  kept = runs.count(run => week.in_the_way(run).is_empty())
-  trains = runs.size.with_noun("train", "trains")
-  requests = week.requests.count(request => week.is_at_work(request, night))
-  summary = "Advisory for the night of {week.season.date(night)}, "
-    + "{trains} and {requests.with_noun("request", "requests")}: {stranded} stranded, "
-    + (if week.headway is none { "" } else { "{crowded_out} crowded out, " })
-    + "{diverted} diverted, {kept} as planned."
-  expect printed.split_text("\n\n").first()?.trim() == summary
+  counts = Counts {
+    trains: runs.size,
+    requests: week.requests.count(request => week.is_at_work(request, night)),
+    stranded: listed.count(entry => entry.starts_with("STRANDED")),
+    crowded_out: listed.count(entry => entry.starts_with("CROWDED OUT")),
+    diverted: listed.count(entry => entry.starts_with("DIVERTED")),
+    kept: runs.count(run => week.in_the_way(run).is_empty()),
+  }
 
-  if stranded + crowded_out == 0 { 0 } else { 1 }
+  expect printed.split_text("\n\n").first()?.trim() == first_line(week, night, counts)
+
+  counts.exit_code()
+}
+
+data Counts {
+  trains: Int,
+  requests: Int,
+  stranded: Int,
+  crowded_out: Int,
+  diverted: Int,
+  kept: Int,
+}
+
+fn Counts.exit_code(self) -> Int {
+  if @stranded + @crowded_out == 0 { 0 } else { 1 }
+}
+
+fn first_line(week: Week, night: Int?, counts: Counts) -> Text {
+  when = if night is some(number) { "the night of {week.season.date(number)}, " } else { "" }
+  trains = counts.trains.with_noun("train", "trains")
+  requests = counts.requests.with_noun("request", "requests")
+  "Advisory for {when}{trains} and {requests}: {counts.stranded} stranded, "
+    + (if week.headway is none { "" } else { "{counts.crowded_out} crowded out, " })
+    + "{counts.diverted} diverted, {counts.kept} as planned."
 }
 
 fn planned_passages(run: Run) -> List<Passage> {

@@ -1,7 +1,6 @@
-import ./closures { Closures }
 import ./diversions
 import ./model { Trial }
-import ./samples { at, read_trial, small_track, train }
+import ./samples { at, read_trial, read_week, small_track, train }
 import ./search { fastest_route }
 import ./traffic { Traffic, no_traffic }
 import ./week { Week }
@@ -24,13 +23,11 @@ test "a search finds the very same route with a corridor as without" (seed: u32)
 
 // A week's running times are mostly multiples of five minutes, so many routes tie.
 test "a train gets the very same diversion with a corridor as without" (seed: u32) {
-  week = Week.busy_from_seed(seed)
-  track = Track.read(week.track_csv())
-  railway = Railway { closures: Closures.read(week.closures_csv, track), track }
+  (railway, trains) = read_week(Week.busy_from_seed(seed))
   in_force = railway.closures.all_requests()
   var traffic = Traffic(3m)
-  for id, planned in timetable.read(week.trains_csv(), track) {
-    corridor = Corridor.of(track, planned.trip)
+  for id, planned in trains {
+    corridor = Corridor.of(railway.track, planned.trip)
     found = diversions.find(railway, in_force, traffic, planned, corridor)
     expect found == diversions.find(railway, in_force, traffic, planned)
     if found is some(diversion) { traffic.hold(id, diversion.legs) }

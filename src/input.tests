@@ -1,3 +1,5 @@
+import ./samples { complaint }
+
 data Row { a: Text, b: Text, c: Text }
 Row is csv.Csv
 
@@ -49,7 +51,8 @@ test "no two lines become one row, whatever their lengths and wherever their dit
   separator = each(",", ";")
   header = ["a", "b", "c", "note"].join(separator)
   lines = [line_with_ditto(separator), line_with_ditto(separator)]
-  expect complaint("{header}\n{lines.join(each("\n", "\r\n", "\r", "\n\n"))}\n") != "accepted"
+  expect complaint(rows_of, "{header}\n{lines.join(each("\n", "\r\n", "\r", "\n\n"))}\n")
+    != "accepted"
 }
 
 test "a cell that runs past its line is refused there, in any row or column" {
@@ -63,17 +66,13 @@ test "a cell that runs past its line is refused there, in any row or column" {
 
   text = ending + grid.map(cells => cells.join(separator)).join(ending) + each("", ending)
   message = "line {row + 2}: a quoted cell must end on the line where it starts"
-  expect complaint(text) == message
-}
-
-fn complaint(text: Str) -> Text {
-  _ = rows_of(text) catch e { return e.message }
-  "accepted"
+  expect complaint(rows_of, text) == message
 }
 
 test "a mistake above such a cell is the one that's reported" {
   above = each("a,b\n", "a,b,c\n1,2\n", "a,b,c\n1,2,56\"\n")
-  expect complaint("{above}1,2,\"x\ny\"\n") == complaint(above) and complaint(above) != "accepted"
+  expect complaint(rows_of, "{above}1,2,\"x\ny\"\n") == complaint(rows_of, above)
+    and complaint(rows_of, above) != "accepted"
 }
 
 test "an extra column's name may have the other separator in it" {

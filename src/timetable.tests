@@ -1,9 +1,4 @@
-import ./samples { describe, small_track, train }
-
-fn complaint(row: Str) -> Text {
-  _ = train(row) catch e { return e.message }
-  "accepted"
-}
+import ./samples { complaint, describe, small_track, train }
 
 test "a plan is timed from its sections and stops, past midnight" {
   late = train("R 1,electric,7.1.2027,23:45,C,bc +10 ab,20")
@@ -31,9 +26,11 @@ table BadRoute | route: Str                   | message: Str {
 
 test "a plan that couldn't run on an open railway is refused" {
   bad = each(BadRoute.all)
-  expect complaint("R 1,electric,7.1.2027,23:00,A,{bad.route},0") == "line 2: {bad.message}"
+  expect complaint(row => train(row), "R 1,electric,7.1.2027,23:00,A,{bad.route},0")
+    == "line 2: {bad.message}"
 }
 
 test "an allowed delay has to be in range" {
-  expect complaint("R 1,diesel,7.1.2027,23:00,A,ab,{each(-1, Int.max_value())}").contains("line 2")
+  expect complaint(row => train(row), "R 1,diesel,7.1.2027,23:00,A,ab,{each(-1, Int.max_value())}")
+    .contains("line 2")
 }

@@ -1,9 +1,6 @@
-const header = "section,from,to,minutes,wired\n"
+import ./samples { complaint }
 
-fn complaint(text: Str) -> Text {
-  _ = Track.read(text) catch e { return e.message }
-  "accepted"
-}
+const header = "section,from,to,minutes,wired\n"
 
 test "a section joins its stations in both directions" {
   track =
@@ -36,24 +33,27 @@ test "a control character or a line separator never makes a second station" {
   name = each("{c}Kolín", "Ko{c}lín", "Kolín{c}")
   text = "{header}a,Kolín,B,1,no\nb,{each("\"{name}\",B", "B,\"{name}\"")},1,no"
   if c is '\n' | '\r' {
-    expect complaint(text) == "line 3: a quoted cell must end on the line where it starts"
+    expect complaint(Track.read, text)
+      == "line 3: a quoted cell must end on the line where it starts"
   } else if name == "\tKolín" or name == "Kolín\t" {
     expect Track.read(text).stations.map(station => station.name) == ["Kolín", "B"]
   } else {
-    expect complaint(text)
+    expect complaint(Track.read, text)
       == "line 3: a station's name can't have a control character or a line separator"
   }
 }
 
 test "a mistake is reported with its line" {
-  expect complaint("{header}a,A,B,1,no\n\na,B,C,1,no") == "line 4: section a is listed twice"
-  expect complaint("{header}a,A,A,1,no") == "line 2: section a has the same station at both ends"
+  expect complaint(Track.read, "{header}a,A,B,1,no\n\na,B,C,1,no")
+    == "line 4: section a is listed twice"
+  expect complaint(Track.read, "{header}a,A,A,1,no")
+    == "line 2: section a has the same station at both ends"
   row = each("a b,A,B,1,no", "+1,A,B,1,no", "a,,B,1,no", "a,A,B,0,no", "a,A,B,1,", "a,A,B,1", "\"a")
-  expect complaint("{header}{row}").contains("line 2")
+  expect complaint(Track.read, "{header}{row}").contains("line 2")
 }
 
 test "a file needs its header, even if it has no rows" {
-  expect complaint(header) == "accepted"
-  expect complaint(each("", "s,A,B,1,no")) == "the header has no column \"section\""
-  expect complaint("a,A,B,1,no") == "two columns have the same name, on line 1"
+  expect complaint(Track.read, header) == "accepted"
+  expect complaint(Track.read, each("", "s,A,B,1,no")) == "the header has no column \"section\""
+  expect complaint(Track.read, "a,A,B,1,no") == "two columns have the same name, on line 1"
 }
