@@ -7,8 +7,8 @@ import ./diversions { Diversion, never_overruns }
 import ./routes { Leg, Railway, Trip, is_in_the_way, is_open, is_route, obstacles, strands }
 import ./search { fastest_route }
 import ./stops { lists_missed_stops }
-import ./timetable { Train, goes_first }
-import ./traffic { Traffic, TrainId, no_traffic, runs_clash }
+import ./timetable { Train, TrainId, goes_first }
+import ./traffic { Traffic, no_traffic, runs_clash }
 
 pub type Verdict =
   | as_planned

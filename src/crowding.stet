@@ -3,7 +3,8 @@ import ./closures { RequestId }
 import ./corridor { Corridor }
 import ./routes { Leg, Railway, Trip, is_route }
 import ./search { fastest_route }
-import ./traffic { Traffic, TrainId, shuts_out }
+import ./timetable { TrainId }
+import ./traffic { Traffic, shuts_out }
 
 // Every route that the closures leave clashes with one of these trains. But for each of them,
 // there's one that clashes with none of the rest.

@@ -4,8 +4,7 @@ import time { Date, TimeOfDay }
 import ./calendar
 import ./czech_time { shows }
 import ./input
-import ./timetable { Train, goes_first }
-import ./traffic { TrainId }
+import ./timetable { Train, TrainId, goes_first }
 import ./windows { Hours, Window }
 
 const noon = TimeOfDay.of(12, 0, 0) else panic("that's a time of day")

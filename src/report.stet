@@ -7,9 +7,8 @@ import ./czech_time { show, show_date, show_time }
 import ./diversions { Diversion }
 import ./nights { Night }
 import ./routes { Leg, Railway, arrival }
-import ./timetable { Train }
+import ./timetable { Train, TrainId, departure_key }
 import ./track { Track }
-import ./traffic { TrainId }
 
 // Lists the stranded trains, the crowded-out ones and the diverted ones, each in order of
 // departure. If there's a night, other nights' trains are left out.
@@ -100,7 +99,7 @@ fn crowded_out_lines(
 ) -> List<Text> {
   train = trains[id]
   others = taken_by.keys()
-    .sorted_by(other => (trains[other].trip.departs, other))
+    .sorted_by(other => departure_key(trains, other))
     .map(other => "{trains[other].name} ({show(trains[other].trip.departs)})")
 
   [

@@ -7,6 +7,9 @@ import ./input { Name, mistake }
 import ./routes { Leg, Traction, Trip, fits_track, makes_trip }
 import ./track { StationId, Track }
 
+// A train's position in its file, since two trains may share a name.
+pub type TrainId = Int
+
 pub type Train {
   pub readonly name: Text,
   pub readonly trip: Trip,
@@ -42,20 +45,25 @@ pub fn Train.has_stops(self) -> Bool {
 }
 
 // The one train departs before the other, or at the same time and from an earlier row.
-pub spec fn goes_first(trains: [Train], one: Int, other: Int) -> Bool {
+pub spec fn goes_first(trains: [Train], one: TrainId, other: TrainId) -> Bool {
   trains.get(one) is some(a)
     and trains.get(other) is some(b)
     and (a.trip.departs < b.trip.departs or (a.trip.departs == b.trip.departs and one < other))
 }
 
-// The trains' positions in order of departure, and of the file on a tie.
-pub fn by_departure(trains: [Train]) -> List<Int> {
-  claim every id: Int { result.has(id) == (0 <= id < trains.size) }
+// All the trains in order of departure, and of the file on a tie.
+pub fn by_departure(trains: [Train]) -> List<TrainId> {
+  claim every id: TrainId { result.has(id) == (0 <= id < trains.size) }
   claim every turn, id in result {
     every earlier in 0..turn { goes_first(trains, result[earlier], id) }
   }
 
-  List.filled_by(trains.size, i => i).sorted_by(i => (trains[i].trip.departs, i))
+  List.filled_by(trains.size, id => id).sorted_by(id => departure_key(trains, id))
+}
+
+// Sorting any of the trains by this puts them in that same order.
+pub fn departure_key(trains: [Train], id: TrainId) -> (Moment, TrainId) {
+  (trains[id].trip.departs, id)
 }
 
 type Minutes = Int where it >= 0

@@ -1,10 +1,8 @@
 // The track that trains hold, and what it takes for another train to keep clear of them.
 import ./closures { RequestId }
 import ./routes { Leg, Railway, Trip, is_open, is_route }
+import ./timetable { TrainId }
 import ./track { SectionId }
-
-// A train's position in its file, since two trains may share a name.
-pub type TrainId = Int
 
 // One train may enter a section just as an oncoming one leaves it.
 pub spec fn clash(a: Leg, b: Leg, headway: Duration) -> Bool {
