@@ -8,7 +8,7 @@ import ./stops { lists_missed_stops }
 import ./timetable { Stop, Train }
 import ./track { StationId }
 import ./traffic { Traffic, is_free_route, shuts_out }
-import ./waiting { follow_plan, leaves_plan_only_for_gain }
+import ./waiting { leaves_plan_only_for_gain, wait_on_plan }
 
 pub data Diversion { legs: List<Leg>, missed_stops: List<StationId> }
 
@@ -17,6 +17,7 @@ pub spec fn never_overruns(train: Train, legs: [Leg]) -> Bool {
   if never_leaves(train.plan, train.trip.destination) { never_leaves(legs, train.trip.destination) }
 }
 
+// The train waits on its plan if that arrives no later than a detour would.
 pub fn find(
   railway: Railway,
   in_force: Set<RequestId>,
@@ -40,9 +41,29 @@ pub fn find(
 
   claim (result is none) == shuts_out(railway, in_force, traffic, train.trip)
 
-  // A train doesn't go on from its last station to reach a stop, unless its plan does.
-  destination = train.trip.destination
-  avoids = if train.plan.any(leg => leg.from == destination) { none } else { some(destination) }
+  detour = try route_by_stops(railway, in_force, traffic, train, corridor)
+  legs = wait_on_plan(railway, in_force, traffic, train, latest: arrival(detour))
+    else swap_parallel_tracks(railway, in_force, traffic, train, detour)
+  Diversion { legs, missed_stops: stops.missed(train, legs) }
+}
+
+// Keeps each stop in turn if the train can still arrive in time, by the fastest way between them.
+fn route_by_stops(
+  railway: Railway,
+  in_force: Set<RequestId>,
+  traffic: Traffic,
+  train: Train,
+  corridor: Corridor,
+) -> List<Leg>? {
+  proved require corridor.covers(railway.track, train.trip)
+  claim if result is some(legs) {
+    is_free_route(railway, in_force, traffic, train.trip, legs) and never_overruns(train, legs)
+  }
+
+  claim (result is none) == shuts_out(railway, in_force, traffic, train.trip)
+
+  spec destination = train.trip.destination
+  avoids = station_to_avoid(train)
 
   // The train gets to its latest stop by `done`, and can finish the rest of its trip by `onward`.
   var done = List<Leg>(), rest = train.trip
@@ -60,10 +81,13 @@ pub fn find(
     onward = call.onward
   }
 
-  detour = done + onward
-  legs = follow_plan(railway, in_force, traffic, train, latest: arrival(detour))
-    else prefer_plan(railway, in_force, traffic, train, detour)
-  Diversion { legs, missed_stops: stops.missed(train, legs) }
+  done + onward
+}
+
+// A train doesn't go on from its last station to reach a stop, unless its plan does.
+fn station_to_avoid(train: Train) -> StationId? {
+  destination = train.trip.destination
+  if train.plan.any(leg => leg.from == destination) { none } else { destination }
 }
 
 // How a train gets to a stop, what's then left of its trip, and a route for that.
@@ -99,7 +123,9 @@ fn call_at(
   Call { approach, rest, onward: try fastest_route(railway, in_force, traffic, rest, corridor) }
 }
 
-fn prefer_plan(
+// A search takes either track of a double line. This puts each leg back on the planned one where it
+// can, and changes no station or time.
+fn swap_parallel_tracks(
   railway: Railway,
   in_force: Set<RequestId>,
   traffic: Traffic,

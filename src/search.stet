@@ -1,7 +1,9 @@
-// Finds the route that arrives first, by Dijkstra's algorithm. A train may wait at any station, so
-// reaching one earlier never hurts, and one time for each station is enough. A station is visited
-// again when a closure beside it ends or another train clears the track, so no closure after the
-// train's arrival is ever waited out.
+// Finds the route that arrives first, by an A* search that a corridor steers toward the end of the
+// train's trip. With `everywhere` for a corridor, it spreads out evenly in order of time.
+//
+// A train may wait at any station, so reaching one earlier never hurts, and one time for each
+// station is enough. A station is visited again when a closure beside it ends or another train
+// clears the track, so no closure after the train's arrival is ever waited out.
 import ./closures { RequestId }
 import ./corridor { Corridor, everywhere, has_route }
 import ./routes { Leg, Railway, Trip, fits_track, is_open, never_leaves }
@@ -49,8 +51,12 @@ type Search {
   queue: Heap<Visit> = Heap(),
 }
 
+// `spare` is how long the train could stay at the station, and still be in the corridor.
 data Visit { time: Moment, station: StationId, spare: Duration }
 
+// Spare times are only compared with one another, so they need no real deadline. The calendar's end
+// is after every train's, so it leaves a corridor's own times as they are. In `everywhere`, which
+// has none, it's the same for each station, so the earliest visit has the most to spare.
 fn Visit.new(corridor: Corridor, time: Moment, station: StationId) -> Visit {
   Visit { time, station, spare: corridor.last_time_at(station, end_of_calendar) - time }
 }

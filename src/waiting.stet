@@ -50,7 +50,7 @@ pub spec fn leaves_plan_only_for_gain(
 
 // Returns the plan with the least waiting that makes it free, or none if that arrives after
 // `latest`.
-pub fn follow_plan(
+pub fn wait_on_plan(
   railway: Railway,
   in_force: Set<RequestId>,
   traffic: Traffic,
