@@ -1,5 +1,5 @@
 // Decides what becomes of each train if every request goes ahead.
-import ./blocking { blocking_sets, is_blocking_set, is_needed, runs_without }
+import ./blocking { Blockage, explain, explains }
 import ./closures { Closure, RequestId }
 import ./corridor { Corridor, everywhere }
 import ./crowding { take_track }
@@ -15,11 +15,6 @@ pub type Verdict =
   | diverted(Diversion, causes: Set<RequestId>)  // with the requests that are in the plan's way
   | crowded_out(taken_by: Set<TrainId>, causes: Set<RequestId>)
   | stranded(Blockage)
-
-pub data Blockage {
-  sets: List<Set<RequestId>>,
-  remedies: Set<RequestId>,  // the train runs if any one of these is withdrawn, and nothing else is
-}
 
 // Returns a verdict for each train, in the same order. Trains compete for track only if there's a
 // headway.
@@ -310,23 +305,6 @@ spec fn is_right(
   }
 }
 
-spec fn explains(
-  railway: Railway,
-  in_force: Set<RequestId>,
-  trip: Trip,
-  blockage: Blockage,
-) -> Bool {
-  blockage.sets.size > 0
-    and (every set in blockage.sets {
-      is_blocking_set(railway, set, trip) and in_force.has_all(set)
-    })
-    and blocking.share_no_request(blockage.sets)
-    and blocking.leave_nothing_out(railway, in_force, trip, blockage.sets)
-    and every request: RequestId {
-      blockage.remedies.has(request) == is_needed(railway, in_force, trip, request)
-    }
-}
-
 // Decides for a train whose plan is closed by these causes.
 fn judge(
   railway: Railway,
@@ -365,23 +343,4 @@ fn judge(
   }
 
   :crowded_out(crowding.culprits(railway, in_force, traffic, trip, corridor), causes)
-}
-
-fn explain(railway: Railway, in_force: Set<RequestId>, trip: Trip) -> Blockage {
-  proved require strands(railway, in_force, trip)
-  claim explains(railway, in_force, trip, result)
-
-  // A remedy has to be in every blocking set, so it's enough to try those in the first.
-  sets = blocking_sets(railway, in_force, trip)
-  candidates = sets[0]
-  var remedies = Set<RequestId>()
-  for request in candidates {
-    invariant every other: RequestId {
-      remedies.has(other) == (is_needed(railway, in_force, trip, other) and not _rest.has(other))
-    }
-
-    if runs_without(railway, in_force, trip, request) { remedies.add(request) }
-  }
-
-  Blockage { sets, remedies }
 }

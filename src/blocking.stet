@@ -4,52 +4,34 @@ import ./routes { Leg, Railway, Trip, is_route, obstacles, strands }
 import ./search { fastest_route }
 import ./traffic { no_traffic }
 
-// These requests strand the train, and they don't if any of them is left out.
-pub spec fn is_blocking_set(railway: Railway, set: Set<RequestId>, trip: Trip) -> Bool {
-  strands(railway, set, trip) and every request in set { is_needed(railway, set, trip, request) }
+pub data Blockage {
+  sets: List<Set<RequestId>>,
+  remedies: Set<RequestId>,  // the train runs if any one of these is withdrawn, and nothing else is
 }
 
-// No choice from the set strands the train, unless it includes this request.
-pub spec fn is_needed(
-  railway: Railway,
-  set: Set<RequestId>,
-  trip: Trip,
-  request: RequestId,
-) -> Bool {
-  every rest: Set<RequestId> {
-    if set.has_all(rest) and not rest.has(request) { not strands(railway, rest, trip) }
-  }
-}
+// Says why a train is stranded, and what would free it.
+pub fn explain(railway: Railway, in_force: Set<RequestId>, trip: Trip) -> Blockage {
+  proved require strands(railway, in_force, trip)
+  claim explains(railway, in_force, trip, result)
 
-pub spec fn share_no_request(sets: [Set<RequestId>]) -> Bool {
-  every i, set in sets {
-    every j in 0..i {
-      every request in set { not sets[j].has(request) }
+  // A remedy has to be in every blocking set, so it's enough to try those in the first.
+  sets = blocking_sets(railway, in_force, trip)
+  candidates = sets[0]
+  var remedies = Set<RequestId>()
+  for request in candidates {
+    invariant every other: RequestId {
+      remedies.has(other) == (is_needed(railway, in_force, trip, other) and not _rest.has(other))
     }
-  }
-}
 
-// The requests that aren't named in these sets can't strand the train among themselves.
-pub spec fn leave_nothing_out(
-  railway: Railway,
-  in_force: Set<RequestId>,
-  trip: Trip,
-  sets: [Set<RequestId>],
-) -> Bool {
-  every others: Set<RequestId> {
-    if in_force.has_all(others) and strands(railway, others, trip) {
-      any set in sets { set.has_any(others) }
-    }
+    if runs_without(railway, in_force, trip, request) { remedies.add(request) }
   }
+
+  Blockage { sets, remedies }
 }
 
 // Returns blocking sets that share no request. Sets that overlap these are left out, since there
 // can be exponentially many.
-pub fn blocking_sets(
-  railway: Railway,
-  in_force: Set<RequestId>,
-  trip: Trip,
-) -> List<Set<RequestId>> {
+fn blocking_sets(railway: Railway, in_force: Set<RequestId>, trip: Trip) -> List<Set<RequestId>> {
   claim every set in result {
     is_blocking_set(railway, set, trip) and in_force.has_all(set)
   }
@@ -117,7 +99,7 @@ fn drop_needless(railway: Railway, suspects: Set<RequestId>, trip: Trip) -> Set<
 }
 
 // Whether the train has a route once this request is withdrawn, and the others stay in force.
-pub fn runs_without(
+fn runs_without(
   railway: Railway,
   in_force: Set<RequestId>,
   trip: Trip,
@@ -131,4 +113,56 @@ pub fn runs_without(
 fn without(take set: Set<RequestId>, request: RequestId) -> Set<RequestId> {
   _ = set.swap_remove(request)
   set
+}
+
+// The sets account for the stranding, and the remedies are exactly the withdrawals that end it.
+pub spec fn explains(
+  railway: Railway,
+  in_force: Set<RequestId>,
+  trip: Trip,
+  blockage: Blockage,
+) -> Bool {
+  blockage.sets.size > 0
+    and (every set in blockage.sets {
+      is_blocking_set(railway, set, trip) and in_force.has_all(set)
+    })
+    and share_no_request(blockage.sets)
+    and leave_nothing_out(railway, in_force, trip, blockage.sets)
+    and every request: RequestId {
+      blockage.remedies.has(request) == is_needed(railway, in_force, trip, request)
+    }
+}
+
+// These requests strand the train, and they don't if any of them is left out.
+spec fn is_blocking_set(railway: Railway, set: Set<RequestId>, trip: Trip) -> Bool {
+  strands(railway, set, trip) and every request in set { is_needed(railway, set, trip, request) }
+}
+
+// No choice from the set strands the train, unless it includes this request.
+spec fn is_needed(railway: Railway, set: Set<RequestId>, trip: Trip, request: RequestId) -> Bool {
+  every rest: Set<RequestId> {
+    if set.has_all(rest) and not rest.has(request) { not strands(railway, rest, trip) }
+  }
+}
+
+spec fn share_no_request(sets: [Set<RequestId>]) -> Bool {
+  every i, set in sets {
+    every j in 0..i {
+      every request in set { not sets[j].has(request) }
+    }
+  }
+}
+
+// The requests that aren't named in these sets can't strand the train among themselves.
+spec fn leave_nothing_out(
+  railway: Railway,
+  in_force: Set<RequestId>,
+  trip: Trip,
+  sets: [Set<RequestId>],
+) -> Bool {
+  every others: Set<RequestId> {
+    if in_force.has_all(others) and strands(railway, others, trip) {
+      any set in sets { set.has_any(others) }
+    }
+  }
 }

@@ -1,7 +1,8 @@
 // Words the verdicts for a dispatcher.
 import printf
 import unicode
-import ./advice { Blockage, Verdict }
+import ./advice { Verdict }
+import ./blocking { Blockage }
 import ./closures { Closures, RequestId }
 import ./czech_time { show, show_date, show_time }
 import ./diversions { Diversion }
