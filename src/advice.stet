@@ -1,20 +1,10 @@
 // Decides what becomes of each train if every request goes ahead.
-import ./blocking { Blockage, explain, explains }
-import ./closures { Closure, RequestId }
-import ./corridor { Corridor, everywhere }
+import ./closures { RequestId }
 import ./crowding { take_track }
-import ./diversions { Diversion, never_overruns }
-import ./routes { Leg, Railway, Trip, is_in_the_way, is_open, is_route, obstacles, strands }
-import ./search { fastest_route }
-import ./stops { lists_missed_stops }
+import ./judging { Verdict, is_dangerous, is_right, judge, legs_to_run }
+import ./routes { Leg, Railway, Trip, is_in_the_way, is_route, obstacles }
 import ./timetable { Train, TrainId, goes_first }
 import ./traffic { Traffic, no_traffic, runs_clash }
-
-pub type Verdict =
-  | as_planned
-  | diverted(Diversion, causes: Set<RequestId>)  // with the requests that are in the plan's way
-  | crowded_out(taken_by: Set<TrainId>, causes: Set<RequestId>)
-  | stranded(Blockage)
 
 // Returns a verdict for each train, in the same order. Trains compete for track only if there's a
 // headway.
@@ -264,83 +254,4 @@ proof fn traffic_is_as_listed(
       crowd_out(railway, in_force, trains, verdicts, traffic.headway, trip, named)
     }
   }
-}
-
-spec fn legs_to_run(train: Train, verdict: Verdict) -> [Leg] {
-  match verdict {
-    :as_planned => train.plan
-    :diverted(diversion, _) => diversion.legs
-    :crowded_out(_, _) | :stranded(_) => []
-  }
-}
-
-// At some moment the train shares the section with a crew, or it's electric and has no wire.
-spec fn is_dangerous(railway: Railway, train: Train, leg: Leg) -> Bool {
-  meets_crew = any closure: Closure, moment: Moment {
-    railway.closures.is_booked(leg.section, closure)
-      and leg.enters <= moment < leg.leaves
-      and closure.window.start <= moment < closure.window.end
-  }
-
-  has_wire = railway.track.sections.get(Int(leg.section)) is some(section) and section.is_wired
-  meets_crew or (train.trip.traction is :electric and not has_wire)
-}
-
-spec fn is_right(
-  railway: Railway,
-  in_force: Set<RequestId>,
-  train: Train,
-  verdict: Verdict,
-) -> Bool {
-  is_plan_open = every leg in train.plan { is_open(railway.closures, in_force, leg) }
-  match verdict {
-    :as_planned => is_route(railway, in_force, train.trip, train.plan)
-    :diverted(diversion, _) => not is_plan_open
-      and is_route(railway, in_force, train.trip, diversion.legs)
-      and never_overruns(train, diversion.legs)
-      and lists_missed_stops(train, diversion.legs, diversion.missed_stops)
-    :crowded_out(_, _) => not is_plan_open and not strands(railway, in_force, train.trip)
-    :stranded(blockage) =>
-      strands(railway, in_force, train.trip) and explains(railway, in_force, train.trip, blockage)
-  }
-}
-
-// Decides for a train whose plan is closed by these causes.
-fn judge(
-  railway: Railway,
-  in_force: Set<RequestId>,
-  traffic: Traffic,
-  train: Train,
-  causes: Set<RequestId>,
-) -> Verdict {
-  proved require train.fits(railway.track)
-  proved require any leg in train.plan { not is_open(railway.closures, in_force, leg) }
-  claim is_right(railway, in_force, train, result)
-  claim if result is :diverted(_, given) | :crowded_out(_, given) { given == causes }
-  claim if result is :diverted(diversion, _) {
-    every other: TrainId { not traffic.blocks(other, diversion.legs) }
-  }
-
-  claim if result is :crowded_out(taken_by, _) {
-    not traffic.runs.is_empty() and take_track(railway, in_force, traffic, train.trip, taken_by)
-  }
-
-  // A corridor costs about one search, so it only pays if traffic or stops call for several.
-  trip = train.trip
-  is_alone = traffic.runs.is_empty()
-  corridor = if is_alone and not train.has_stops() {
-    everywhere
-  } else {
-    Corridor.of(railway.track, trip)
-  }
-
-  if diversions.find(railway, in_force, traffic, train, corridor) is some(diversion) {
-    return :diverted(diversion, causes)
-  }
-
-  if is_alone or fastest_route(railway, in_force, no_traffic, trip, corridor) is none {
-    return :stranded(explain(railway, in_force, trip))
-  }
-
-  :crowded_out(crowding.culprits(railway, in_force, traffic, trip, corridor), causes)
 }

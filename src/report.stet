@@ -1,11 +1,11 @@
 // Words the verdicts for a dispatcher.
 import printf
 import unicode
-import ./advice { Verdict }
 import ./blocking { Blockage }
 import ./closures { Closures, RequestId }
 import ./czech_time { show, show_date, show_time }
 import ./diversions { Diversion }
+import ./judging { Verdict }
 import ./nights { Night }
 import ./routes { Leg, Railway, arrival }
 import ./timetable { Train, TrainId, departure_key }

@@ -1,3 +1,4 @@
+import ./advice
 import ./samples { closed, requested, train }
 
 fn advisory_for(railway: Railway, rows: [Str]) -> Text {
