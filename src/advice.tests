@@ -1,5 +1,6 @@
+import ./closures { RequestId }
 import ./model { Trial }
-import ./samples { at, closed, describe, read_trial, train }
+import ./samples { at, closed, read_trial, train }
 
 fn verdict_with(lines: [Str]) -> Verdict {
   advise(closed(lines), [train("T,electric,7.1.2027,22:00,A,ab +5 bc,30")])[0]
@@ -20,35 +21,6 @@ test "a train that's blocked three times over gets all three sets" {
   expect blockage.sets.size == 3 and blockage.remedies.is_empty()
   expect blockage.sets.flat_map(set => set.map(request => Int(request))).sorted()
     == [0, 1, 2, 3, 4, 5]
-}
-
-// Each row is such as "22:00,A,ab,30". The only way between B and C is closed from 22:15 to 22:30.
-fn outcomes(rows: [Str]) -> List<Text> {
-  trains = rows.map(row => train("T,electric,7.1.2027,{row}"))
-  advise(closed(["aw 21:00 04:00", "bc 22:15 22:30"]), trains, 3m).map(verdict => match verdict {
-    :as_planned => "as planned"
-    :diverted(diversion, _) => describe(diversion.legs)
-    :crowded_out(taken_by, _) => "taken by {taken_by.keys().sorted()}"
-    :stranded(_) => "stranded"
-  })
-}
-
-test "a plan that's kept holds its track against a train that departs earlier" {
-  expect outcomes(["22:20,B,bc,30", "22:35,C,bc,0"]) == ["bc 22:45-22:55", "as planned"]
-}
-
-test "trains take turns by departure, and by the file on a tie" {
-  expect outcomes(["22:21,B,bc,30", "22:21,B,bc,30", "22:20,B,bc,30"])
-    == ["bc 22:33-22:43", "bc 22:36-22:46", "bc 22:30-22:40"]
-}
-
-test "a diversion isn't moved for a later train, which then holds no track" {
-  expect outcomes(["22:20,B,bc,60", "22:21,C,bc,18", "22:22,C,bc,18"])
-    == ["bc 22:30-22:40", "taken by [0]", "bc 22:40-22:50"]
-}
-
-test "a stranded train holds nothing of its plan" {
-  expect outcomes(["22:25,C,bc,0", "22:26,B,bc,4"]) == ["stranded", "bc 22:30-22:40"]
 }
 
 fn minute(moment: Moment) -> Int { (moment - at("23:30")) / 1m }

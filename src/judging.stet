@@ -4,7 +4,7 @@ import ./closures { Closure, RequestId }
 import ./corridor { Corridor, everywhere }
 import ./crowding { take_track }
 import ./diversions { Diversion, never_overruns }
-import ./routes { Leg, Railway, is_open, is_route, strands }
+import ./routes { Leg, Railway, is_in_the_way, is_open, is_route, obstacles, strands }
 import ./search { fastest_route }
 import ./stops { lists_missed_stops }
 import ./timetable { Train, TrainId }
@@ -15,6 +15,14 @@ pub type Verdict =
   | diverted(Diversion, causes: Set<RequestId>)  // with the requests that are in the plan's way
   | crowded_out(taken_by: Set<TrainId>, causes: Set<RequestId>)
   | stranded(Blockage)
+
+// Decides for a train that has only the closures to avoid.
+pub fn judge_alone(railway: Railway, in_force: Set<RequestId>, train: Train) -> Verdict {
+  proved require train.fits(railway.track)
+
+  causes = obstacles(railway.closures, in_force, train.plan)
+  if causes.is_empty() { :as_planned } else { judge(railway, in_force, no_traffic, train, causes) }
+}
 
 // Decides for a train whose plan is closed by these causes.
 pub fn judge(
@@ -72,6 +80,15 @@ pub spec fn is_right(
     :crowded_out(_, _) => not is_plan_open and not strands(railway, in_force, train.trip)
     :stranded(blockage) =>
       strands(railway, in_force, train.trip) and explains(railway, in_force, train.trip, blockage)
+  }
+}
+
+// A lost plan is put down to all the requests in the plan's way, and to no other.
+pub spec fn names_causes(railway: Railway, train: Train, verdict: Verdict) -> Bool {
+  if verdict is :diverted(_, causes) | :crowded_out(_, causes) {
+    every request: RequestId {
+      causes.has(request) == is_in_the_way(railway.closures, request, train.plan)
+    }
   }
 }
 
