@@ -3,7 +3,7 @@ import ./model { Trial }
 import ./samples { at, closed, read_trial, train }
 
 fn verdict_with(lines: [Str]) -> Verdict {
-  advise(closed(lines), [train("T,electric,7.1.2027,22:00,A,ab +5 bc,30")])[0]
+  advise(closed(lines), [train("T,electric,7.1.2027,22:00,A,ab +5 bc,30")], listed: [0])[0].verdict
 }
 
 test "work that's over while the train stands at a station doesn't disturb it" {
@@ -36,7 +36,7 @@ test "the verdict is the model's" (seed: u32) {
   trial = Trial.from_seed(seed)
   (railway, planned) = read_trial(trial)
   granted = List.filled_by(model.request_count, request => request)
-  verdict = advise(railway, [planned])[0]
+  verdict = advise(railway, [planned], listed: [0])[0].verdict
   expect (verdict is :as_planned) == is_plan_open(trial, granted)
   expect (verdict is :stranded(_)) == (trial.first_arrival(granted) is none)
   match verdict {

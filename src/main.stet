@@ -59,29 +59,14 @@ fn main() -> u8 {
     return give_up(:bad_input, "--night: {e.message}")
   }
 
-  (railway, all_trains) = read_inputs(options) catch e { return give_up(:bad_input, e.message) }
+  (railway, trains) = read_inputs(options) catch e { return give_up(:bad_input, e.message) }
   headway = options.headway.map(minutes => minutes * 1m)
-
-  // With a headway every train is judged, since one from another night may hold track in this one.
-  trains = if headway is none and night is not none {
-    nights.trains_of(night, all_trains).map(id => all_trains[id])
-  } else {
-    all_trains
-  }
-
-  verdicts = advice.advise(railway, trains, headway)
-  io.write_stdout(
-    report.advisory(railway, trains, verdicts, has_headway: headway is not none, night: night)
-  ) catch e {
+  findings = advice.advise(railway, trains, nights.trains_of(night, trains), headway)
+  io.write_stdout(report.advisory(railway, trains, findings, headway, night)) catch e {
     return give_up(:output_lost, "the list is incomplete: {e}")
   }
 
-  listed = nights.trains_of(night, trains)
-  outcome: Outcome = if listed.any(id => verdicts[id] is :stranded(_) | :crowded_out(_, _)) {
-    :some_stuck
-  } else {
-    :all_run
-  }
-
+  any_stuck = findings.any(found => found.verdict is :stranded(_) | :crowded_out(_, _))
+  outcome: Outcome = if any_stuck { :some_stuck } else { :all_run }
   outcome.exit_code
 }

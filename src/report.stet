@@ -1,44 +1,47 @@
 // Words the verdicts for a dispatcher.
 import printf
 import unicode
+import ./advice { Finding }
 import ./blocking { Blockage }
 import ./closures { Closures, RequestId }
 import ./czech_time { show, show_date, show_time }
 import ./diversions { Diversion }
-import ./judging { Verdict }
 import ./nights { Night }
 import ./routes { Leg, Railway, arrival }
 import ./timetable { Train, TrainId, departure_key }
 import ./track { Track }
 
-// Lists the stranded trains, the crowded-out ones and the diverted ones, each in order of
-// departure. If there's a night, other nights' trains are left out.
+// Lists the stranded trains, the crowded-out ones and the diverted ones, each in the order of the
+// findings. The headway and the night only change the first line.
 pub fn advisory(
   railway: Railway,
   trains: [Train],
-  verdicts: [Verdict],
-  has_headway: Bool = false,
-  night: Night? = none,
+  findings: [Finding],
+  headway: Duration?,
+  night: Night?,
 ) -> Text {
-  require trains.size == verdicts.size
-
-  listed = nights.trains_of(night, trains)
   var stranded = List<Text>(), crowded_out = List<Text>(), diverted = List<Text>()
-  for i in listed {
-    match verdicts[i] {
+  for found in findings {
+    train = trains[found.train]
+    match found.verdict {
       :as_planned => {}
       :diverted(diversion, causes) =>
-        diverted.push(paragraph(diverted_lines(railway, trains[i], diversion, causes)))
+        diverted.push(paragraph(diverted_lines(railway, train, diversion, causes)))
       :crowded_out(taken_by, causes) =>
-        crowded_out.push(paragraph(crowded_out_lines(railway, trains, i, taken_by, causes)))
-      :stranded(blockage) => stranded.push(paragraph(stranded_lines(railway, trains[i], blockage)))
+        crowded_out.push(paragraph(crowded_out_lines(railway, trains, train, taken_by, causes)))
+      :stranded(blockage) => stranded.push(paragraph(stranded_lines(railway, train, blockage)))
     }
   }
 
-  as_planned = listed.count(i => verdicts[i] is :as_planned)
-  crowded_count = if has_headway { "{crowded_out.size.with_commas()} crowded out, " } else { "" }
+  as_planned = findings.count(found => found.verdict is :as_planned)
+  crowded_count = if headway is none {
+    ""
+  } else {
+    "{crowded_out.size.with_commas()} crowded out, "
+  }
+
   summary: List<Text> = [
-    "Advisory for {subject(railway.closures, listed.size, night)}: "
+    "Advisory for {subject(railway.closures, findings.size, night)}: "
       + "{stranded.size.with_commas()} stranded, {crowded_count}{diverted.size.with_commas()} diverted, "
       + "{as_planned.with_commas()} as planned.\n",
   ]
@@ -94,11 +97,10 @@ fn stranded_lines(railway: Railway, train: Train, blockage: Blockage) -> List<Te
 fn crowded_out_lines(
   railway: Railway,
   trains: [Train],
-  id: TrainId,
+  train: Train,
   taken_by: Set<TrainId>,
   causes: Set<RequestId>,
 ) -> List<Text> {
-  train = trains[id]
   others = taken_by.keys()
     .sorted_by(other => departure_key(trains, other))
     .map(other => "{trains[other].name} ({show(trains[other].trip.departs)})")

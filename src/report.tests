@@ -1,9 +1,9 @@
-import ./advice
 import ./samples { closed, requested, train }
 
-fn advisory_for(railway: Railway, rows: [Str]) -> Text {
+fn advisory_for(railway: Railway, rows: [Str], headway: Duration? = none) -> Text {
   trains = rows.map(row => train(row))
-  advisory(railway, trains, advice.advise(railway, trains))
+  findings = advice.advise(railway, trains, nights.trains_of(none, trains), headway)
+  advisory(railway, trains, findings, headway, night: none)
 }
 
 test "trains are listed by departure, with each blocking set and each wait" {
@@ -75,15 +75,15 @@ test "a wait of more than a day doesn't read as a wait until tonight" {
 }
 
 test "the trains that take the track are listed by departure and then by row, whatever their names" {
-  trains = [
+  rows = [
     "X,electric,7.1.2027,22:20,B,ab,0",
     "Z,electric,7.1.2027,22:05,B,ab,0",
     "X,electric,7.1.2027,22:05,W,aw,0",
     "1,electric,7.1.2027,22:00,A,ab bc,25",
-  ].map(row => train(row))
+  ]
 
   railway = closed(["ab 21:00 22:05"])
-  expect advisory(railway, trains, advice.advise(railway, trains, 3m), has_headway: true) == """
+  expect advisory_for(railway, rows, 3m) == """
     Advisory for 4 trains and 1 request: 0 stranded, 1 crowded out, 0 diverted, 3 as planned.
 
     CROWDED OUT 1 (electric), 7.1.2027 22:00 from A to C
