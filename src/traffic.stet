@@ -83,7 +83,7 @@ fn Schedule.in_the_way(self, leg: Leg, headway: Duration) -> List<Hold> {
 }
 
 pub type Traffic {
-  pub readonly headway: Duration,
+  pub readonly headway: Duration?,  // without one, no train is in the way of another
   pub readonly runs: Map<TrainId, List<Leg>> = Map(),
   by_section: Map<SectionId, Schedule> = Map(),
 }
@@ -98,10 +98,10 @@ spec fn lists(by_section: Map<SectionId, Schedule>, section: SectionId, hold: Ho
 }
 
 // No train holds any track yet.
-pub fn Traffic.new(headway: Duration) -> Traffic { Traffic { headway } }
+pub fn Traffic.new(headway: Duration?) -> Traffic { Traffic { headway } }
 
 // The track as it is for a train that has only the closures to avoid.
-pub const no_traffic = Traffic(0s)
+pub const no_traffic = Traffic(none)
 
 pub fn Traffic.hold(edit self, train: TrainId, run: [Leg]) {
   proved require not @runs.has(train)
@@ -142,9 +142,10 @@ pub fn Traffic.release(edit self, train: TrainId) {
 pub fn Traffic.in_the_way(self, leg: Leg) -> List<Hold> {
   claim every hold: Hold {
     result.has(hold)
-      == (@runs.get(hold.train) is some(run)
+      == (@headway is some(headway)
+        and @runs.get(hold.train) is some(run)
         and run.has(hold.leg)
-        and clash(leg, hold.leg, @headway))
+        and clash(leg, hold.leg, headway))
   }
 
   claim result.is_empty() == @is_free(leg)
@@ -153,13 +154,15 @@ pub fn Traffic.in_the_way(self, leg: Leg) -> List<Hold> {
     every held in run { lists(@by_section, held.section, Hold { train, leg: held }) }
   }
 
+  headway = @headway else return []
   schedule = @by_section.get(leg.section) else return []
-  schedule.in_the_way(leg, @headway)
+  schedule.in_the_way(leg, headway)
 }
 
 pub spec fn Traffic.is_free(self, leg: Leg) -> Bool {
+  headway = @headway else return true
   every _, run in @runs {
-    every held in run { not clash(leg, held, @headway) }
+    every held in run { not clash(leg, held, headway) }
   }
 }
 
@@ -169,7 +172,7 @@ pub spec fn Traffic.is_part_of(self, whole: Traffic) -> Bool {
 
 // One of these legs clashes with the run that this train holds.
 pub spec fn Traffic.blocks(self, train: TrainId, legs: [Leg]) -> Bool {
-  @runs.get(train) is some(run) and runs_clash(legs, run, @headway)
+  @headway is some(headway) and @runs.get(train) is some(run) and runs_clash(legs, run, headway)
 }
 
 // When to try again, if the leg runs into a closure or a train. Others may be in its way by then.
@@ -192,8 +195,11 @@ pub fn blocked_until(
     }
   }
 
-  leg.runs_into(railway.closures, in_force).map(closure => closure.window.end).max()
-    else traffic.in_the_way(leg).map(hold => hold.clears_for(leg, traffic.headway)).max()
+  reopens = leg.runs_into(railway.closures, in_force).map(closure => closure.window.end).max()
+  if reopens is not none { return reopens }
+
+  headway = try traffic.headway
+  traffic.in_the_way(leg).map(hold => hold.clears_for(leg, headway)).max()
 }
 
 pub spec fn is_free_route(

@@ -68,7 +68,7 @@ pub fn take_turns(railway: Railway, trains: [Train], headway: Duration) -> List<
 
     invariant every one, run in traffic.runs {
       every other, theirs in traffic.runs {
-        other == one or causes[one].is_empty() or not runs_clash(run, theirs, traffic.headway)
+        other == one or causes[one].is_empty() or not runs_clash(run, theirs, headway)
       }
     }
 
@@ -85,7 +85,7 @@ pub fn take_turns(railway: Railway, trains: [Train], headway: Duration) -> List<
       spec before = traffic
       prove every other, theirs in traffic.runs {
         not traffic.blocks(other, diversion.legs)
-          and not runs_clash(theirs, diversion.legs, traffic.headway)
+          and not runs_clash(theirs, diversion.legs, headway)
       }
 
       traffic.hold(id, diversion.legs)
@@ -95,7 +95,7 @@ pub fn take_turns(railway: Railway, trains: [Train], headway: Duration) -> List<
     verdicts[id] = judged
   }
 
-  proof traffic_is_as_listed(railway, in_force, traffic, trains, verdicts)
+  proof traffic_is_as_listed(railway, in_force, traffic, trains, verdicts, headway)
   verdicts
 }
 
@@ -203,8 +203,9 @@ proof fn traffic_is_as_listed(
   traffic: Traffic,
   trains: [Train],
   verdicts: [Verdict],
+  headway: Duration,
 ) {
-  require verdicts.size == trains.size
+  require verdicts.size == trains.size and traffic.headway == headway
   require every id, run in traffic.runs {
     0 <= id < trains.size and run == legs_to_run(trains[id], verdicts[id])
   }
@@ -216,15 +217,15 @@ proof fn traffic_is_as_listed(
   require every id, verdict in verdicts {
     if verdict is :diverted(diversion, _) {
       every other, theirs in traffic.runs {
-        other == id or not runs_clash(diversion.legs, theirs, traffic.headway)
+        other == id or not runs_clash(diversion.legs, theirs, headway)
       }
     }
   }
 
-  claim keep_apart(trains, verdicts, traffic.headway) and never_meet_head_on(trains, verdicts)
+  claim keep_apart(trains, verdicts, headway) and never_meet_head_on(trains, verdicts)
   claim every trip: Trip, named: Set<TrainId> {
     if take_track(railway, in_force, traffic, trip, named) {
-      crowd_out(railway, in_force, trains, verdicts, traffic.headway, trip, named)
+      crowd_out(railway, in_force, trains, verdicts, headway, trip, named)
     }
   }
 }
