@@ -1,5 +1,7 @@
 // Decides what becomes of the listed trains if every request goes ahead.
-import ./judging { Verdict, is_dangerous, is_right, judge_alone, legs_to_run, names_causes }
+import ./judging {
+  Verdict, is_dangerous, is_right, judge_alone, legs_to_run, names_causes, right_is_safe,
+}
 import ./routes { Railway }
 import ./timetable { Train, TrainId }
 import ./turns { take_turns }
@@ -26,6 +28,8 @@ pub fn advise(
   claim every found in result {
     train = trains[found.train]
     every leg in legs_to_run(train, found.verdict) { not is_dangerous(railway, train, leg) }
+  } by {
+    right_is_safe(railway, railway.closures.all_requests(), trains[found.train], found.verdict)
   }
 
   // With a headway, all that `take_turns` promises is true of these verdicts.

@@ -8,6 +8,7 @@ import ./routes { Leg, Railway, is_in_the_way, is_open, is_route, obstacles, str
 import ./search { fastest_route }
 import ./stops { lists_missed_stops }
 import ./timetable { Train, TrainId }
+import ./track { SectionId }
 import ./traffic { Traffic, no_traffic }
 
 pub type Verdict =
@@ -110,4 +111,19 @@ pub spec fn is_dangerous(railway: Railway, train: Train, leg: Leg) -> Bool {
 
   has_wire = railway.track.sections.get(Int(leg.section)) is some(section) and section.is_wired
   meets_crew or (train.trip.traction is :electric and not has_wire)
+}
+
+// With every request in force, a verdict that's right puts no train in danger.
+pub proof fn right_is_safe(
+  railway: Railway,
+  in_force: Set<RequestId>,
+  train: Train,
+  verdict: Verdict,
+) {
+  require is_right(railway, in_force, train, verdict)
+  require every section: SectionId, closure: Closure {
+    if railway.closures.is_booked(section, closure) { in_force.has(closure.request) }
+  }
+
+  claim every leg in legs_to_run(train, verdict) { not is_dangerous(railway, train, leg) }
 }

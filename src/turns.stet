@@ -18,6 +18,8 @@ pub fn take_turns(railway: Railway, trains: [Train], headway: Duration) -> List<
 
   claim every i, verdict in result { names_causes(railway, trains[i], verdict) }
   claim keep_apart(trains, result, headway) and never_meet_head_on(trains, result)
+
+  // The trains that crowd one out hold track at its turn, and each of them is needed for that.
   claim every id, verdict in result {
     if verdict is :crowded_out(taken_by, _) {
       (every other in taken_by { has_priority(trains, result, other, id) })
