@@ -1,9 +1,13 @@
 # Overlapping Track Closure Check
 
-Finds overnight track closures that are harmless alone but together leave a scheduled train with no
-route, and names the requests responsible. It only advises, and changes nothing.
+This command is for a dispatch room that gets requests to close track overnight, from work crews who
+don't see one another's plans. Closures that are harmless alone can together leave a train with no route.
+The command checks the requests against the track and the timetable, proposes a diversion where there is
+one, and otherwise names the requests responsible. It only advises, and changes nothing.
 
-It needs Linux with glibc, and a C compiler to build. Keep the folder main.foreign beside the program.
+## Running it
+It needs Linux with glibc, and a C compiler to build. If you move the program, keep the folder
+main.foreign beside it. These commands build it, and run it on the example's three files:
 
     stet build
     tmp/main example/track.csv example/trains.csv example/closures.csv
@@ -26,16 +30,107 @@ That prints [example/advisory.txt](example/advisory.txt), which begins:
         23:07  23:10  (wait)    Pardubice
         23:10  23:50  PCE-CT    Pardubice to Česká Třebová
 
-Each "Blocked" line is a *blocking set*: its requests strand the train, and wouldn't with any one of
-them left out. Another request may block the train all the same, so "Freed by" lists the withdrawals
-that work even if everything else goes ahead.
+A train whose plan meets no closure keeps it, and is only counted. The stranded trains are listed first,
+and then the diverted ones, each in order of departure.
+
+A train is *stranded* if the closures leave it no way to reach its last station in time, even without its
+stops. Each "Blocked" line is a *blocking set*: its requests alone strand the train, and wouldn't with any
+one of them left out. Another request may block the train all the same, so "Freed by" lists the
+withdrawals that work even if everything else goes ahead.
 
 A diversion keeps each stop in turn if the train can still arrive in time. If waiting on the planned
 route would make every stop and arrive as soon, the train does that, and is still listed as diverted.
 A diversion runs through its last station only if the plan does, and arrives when its last section ends.
 
-The exit code is 0 if every train can run, 1 if one is stranded or crowded out, 2 for bad input, and 3
-if the list couldn't be written.
+The exit code is 0 if every train can run, and 1 if one is stranded, as in the example, or is crowded out
+under `--headway`. It's 2 for bad input, and 3 if the list couldn't be written.
+
+## The three files
+Each file is CSV in UTF-8, with a header. Its cells may be separated by commas, semicolons, tabs or bars.
+Dates are written as `7.1.2027` or `2027-01-07`, and times are those on Czech clocks.
+
+Each line that isn't blank is one row. **A quoted cell must end on the line where it starts,** in every
+file and column, and in headers too, since a note of several lines can't be told from rows between two
+ditto marks. Otherwise the run stops with exit code 2, and gives that line's number.
+
+### The track
+    section,from,to,minutes,wired
+    KO-PCE/1,Kolín,Pardubice,25,yes
+
+Each row is a *section*, which is one track that can be run either way, so a double line has two rows.
+- `section` is its name, which can't have spaces.
+- `from` and `to` are the stations at its ends.
+- `minutes` is its running time.
+- `wired` is `yes` if electric trains can use it, and otherwise `no`.
+
+### The trains
+    train,traction,date,departs,from,route,max_delay
+    EN 443,electric,7.1.2027,22:00,Praha,PHA-KO +2 KO-PCE/1 +3 PCE-CT,30
+
+Each row is one train's *plan*.
+- `train` is its name, and `traction` is `electric` or `diesel`.
+- `date`, `departs` and `from` say when and where it starts.
+- `route` lists its sections in order, with `+2` for a stop of two minutes.
+- `max_delay` is how many minutes late it may reach its last station.
+
+### The closures
+    request,crew,section,first_date,last_date,from,until
+    V-101,TO Kolín,KO-PCE/1,4.1.2027,8.1.2027,22:00,04:30
+
+Each row closes one `section` for the same *window* of time on each of its dates.
+- Rows that share both `request` and `crew` are one request.
+- A window *starts* on each date from `first_date` to `last_date`. Leave `last_date` empty for one window.
+- `from` and `until` are the window's ends. If `until` is the earlier, it's on the next day. A whole day
+  is `00:00` to `24:00`.
+
+### Mistakes that get no complaint
+Any name in the track file is a station, so **a misspelt station there makes a new one.** `Kolin` beside
+`Kolín` cuts the line, and a train that could be diverted over it may be called stranded.
+
+Three other mistakes give a misleading list with exit code 0.
+
+**A closure from Friday night right through to Monday morning is read as four nights if it's one row.**
+With `8.1.2027,11.1.2027,22:00,04:00`, the section is open by day, so a Saturday train runs "as planned".
+Write rows for the first evening, the whole days and the last morning:
+
+    V-1,TO Choceň,PCE-CT,8.1.2027,,22:00,24:00
+    V-1,TO Choceň,PCE-CT,9.1.2027,10.1.2027,00:00,24:00
+    V-1,TO Choceň,PCE-CT,11.1.2027,,00:00,04:00
+
+**A single line that's listed once for each direction is read as a double line.** If the track has both
+`PCE-CT` and `CT-PCE`, and a crew closes the first, a train is diverted over the second, which is the very
+track that's closed. Write one row, and use its name in both directions:
+
+    PCE-CT,Pardubice,Česká Třebová,40,yes
+
+**An out-and-back plan with no stop at its far end may be cut short.** The route `KO-PCE/1 HK-PCE HK-PCE`
+runs through Pardubice to Hradec Králové and back, but its diversion may end on first reaching Pardubice.
+Write `+1` at the far end, which makes the turn a stop:
+
+    Mn 2,electric,7.1.2027,22:10,Kolín,KO-PCE/1 HK-PCE +1 HK-PCE,120
+
+## Keeping clear of other trains
+By itself, the list sends each diverted train down the track as if that were empty. With `--headway N`,
+where N is a whole number of minutes from 1 to 60, a diversion never *clashes* with another train. Two
+trains clash on a section if they're on it at once in opposite directions, or enter it in the same
+direction less than N minutes apart. A station holds any number of trains.
+
+A train whose plan meets no closure keeps its track, and clashes between two such plans aren't
+reported. The others take turns in order of departure, and of the file on a tie. Each is diverted by
+a route that's still *free*, so it may wait, go round or drop a stop, and it isn't moved for a later train.
+If the closures leave it a route, but no free one, it's listed after the stranded trains:
+
+    CROWDED OUT Os 5001 (electric), 7.1.2027 22:00 from Kolín to Pardubice
+      Planned route closed by: V-101 (TO Kolín)
+      No free route arrives by 7.1.2027 22:55, 30 min late
+      Track taken by: R 890 (7.1.2027 21:50), R 892 (7.1.2027 22:30)
+
+With the closures, those trains alone leave it no free route, and wouldn't with any one of them left
+out. Other trains may be in its way all the same. With a headway, the first line counts the crowded-out
+trains, even if there are none.
+
+"Stranded" still means that the closures alone leave no route. So **a withdrawal under "Freed by" gives
+the train a route, but perhaps not a free one.** Run the check again without that request to see.
 
 ## One night at a time
 `--night DATE` lists only the trains that are planned to depart from 12:00 on that date up to, but not
@@ -56,58 +151,11 @@ and with `--headway` so are their trains, so its lines may name one that the fir
 Without a headway, other nights' trains are only read. With one they're all judged, so a run takes
 about as long as one for the whole list.
 
-## Keeping clear of other trains
-By itself, the list sends each diverted train down the track as if that were empty. With `--headway N`,
-where N is from 1 to 60 minutes, a diversion never *clashes* with another train. Two trains clash on a
-section if they're on it at once in opposite directions, or enter it in the same direction less than N
-minutes apart. A station holds any number of trains.
-
-A train whose plan meets no closure keeps its track, and clashes between two such plans aren't
-reported. The others take turns in order of departure, and of the file on a tie. Each is diverted by
-a route that's still *free*, so it may wait, go round or drop a stop, and it isn't moved for a later train.
-If the closures leave it a route, but no free one, it's listed after the stranded trains:
-
-    CROWDED OUT Os 5001 (electric), 7.1.2027 22:00 from Kolín to Pardubice
-      Planned route closed by: V-101 (TO Kolín)
-      No free route arrives by 7.1.2027 22:55, 30 min late
-      Track taken by: R 890 (7.1.2027 21:50), R 892 (7.1.2027 22:30)
-
-With the closures, those trains alone leave it no free route, and wouldn't with any one of them left
-out. Other trains may be in its way all the same.
-
-"Stranded" still means that the closures alone leave no route. So **a withdrawal under "Freed by" gives
-the train a route, but perhaps not a free one.** Run the check again without that request to see.
-
-## The files
-They're CSV in UTF-8, with a header, and commas, semicolons, tabs or bars. Dates are `7.1.2027` or `2027-01-07`,
-and times are those on Czech clocks.
-
-Each line that isn't blank is one row. **A quoted cell must end on the line where it starts,** in every
-file and column, and in headers too, since a note of several lines can't be told from rows between two
-ditto marks. Otherwise the run stops with exit code 2, and gives that line's number.
-
-| File | Columns | Meaning |
-|-|-|-|
-| Track | `section` | A name with no spaces. It's one track, run either way, so a double line has two rows. |
-| | `from`, `to` | The stations at its ends. |
-| | `minutes`, `wired` | Its running time, and `yes` or `no`. |
-| Trains | `train`, `traction` | A name, and `electric` or `diesel`. |
-| | `date`, `departs`, `from` | When and where it starts. |
-| | `route` | Its sections in order, with `+2` for a stop of two minutes. |
-| | `max_delay` | How many minutes late it may reach its last station. |
-| Closures | `request`, `crew` | Rows that share both are one request. |
-| | `section` | The section that's closed. |
-| | `first_date`, `last_date` | A window *starts* on each date in this range. Leave `last_date` empty for one night. |
-| | `from`, `until` | The window. If `until` is the earlier, it's on the next day. A whole day is `00:00` to `24:00`. |
-
-Any name in the track file is a station, so **a misspelt station there makes a new one.** `Kolin` beside
-`Kolín` cuts the line with no complaint, and a train that could be diverted over it may be called stranded.
-
 ## What's proved
 These rules hold for any track, trains and closures, as the program has read them. Reading the files
 and printing the list are only tested, so **the proofs don't protect a closure whose row is lost or misread.**
 
-**Verdicts** (src/advice.stet), with or without a headway
+**Verdicts** (src/advice.stet, src/judging.stet, src/blocking.stet), with or without a headway
 - A train that's diverted, or runs to plan, is never on a section while it's closed, and an electric
   one is never on unwired track.
 - A diversion joins up from origin to destination, doesn't start early, and arrives within the allowed
@@ -118,7 +166,7 @@ and printing the list are only tested, so **the proofs don't protect a closure w
 - A train's blocking sets share no request, and the requests outside them can't strand it.
 - "Freed by" has exactly the requests whose withdrawal alone gives the train a route.
 
-**Other trains** (src/advice.stet, src/traffic.stet)
+**Other trains** (src/turns.stet, src/traffic.stet)
 - With a headway, no diversion clashes with another, or with a train that runs to plan. So a diverted
   train never meets another head-on.
 - A train is crowded out only if there's a headway, its plan is closed, and the closures leave it a route.
@@ -153,24 +201,24 @@ and printing the list are only tested, so **the proofs don't protect a closure w
   are at noon is only tested.
 
 ## What's only tested
-- Reading the files: that each line is a row, and what its cells mean. That includes a section's ends,
-  running time and wires, a closure's section, dates and hours, a departure's time on Czech clocks, the
-  sections and stops in a `route`, which names match, and which rows make up one request.
-- That good input is accepted, and bad input refused, and that `--headway` is read as minutes, and
-  `--night` as a date.
-- Widening a window that starts or ends in the hour that the clocks skip.
-- Which of the safe diversions is chosen when the train leaves its plan: that it keeps each stop that it
-  can, even beyond its last station, and is the fastest that does, and that it takes a planned track
-  where one would serve at the same times. With a headway, that it gives way only to trains that hold
-  track at its turn.
-- With `--night`, that the list and the exit code go by that night's trains and requests.
-- The wording and order of the printed list, that it shows every verdict, and the exit codes.
-- That a run finishes without a crash. Indexes and arithmetic are checked as it runs.
+- Reading the files is only tested: that each line is a row, and what its cells mean. That includes a
+  section's ends, running time and wires, a closure's section, dates and hours, a departure's time on Czech
+  clocks, the sections and stops in a `route`, which names match, and which rows make up one request.
+- Tests check that good input is accepted, and bad input refused, and that `--headway` is read as minutes,
+  and `--night` as a date.
+- They check that a window is widened if it starts or ends in the hour that the clocks skip.
+- They check which of the safe diversions is chosen when the train leaves its plan. It keeps each stop that
+  it can, even beyond its last station, is the fastest that does, and takes a planned track where one would
+  serve at the same times. With a headway, it gives way only to trains that hold track at its turn.
+- With `--night`, they check that the list and the exit code go by that night's trains and requests.
+- They check the wording and order of the printed list, that it shows every verdict, and the exit codes.
+- It isn't proved that a run finishes without a crash. Indexes and arithmetic are checked as it runs.
 
 A minute-by-minute model (src/week.tests) draws files with up to six trains, ranges of dates and both
 clock changes, or with a headway and up to 39 trains, most of them on one night. The command is run on
 them, and each line that it prints is checked (src/audit.tests). So is each night's list, with trains
-around midnight or around noon, and that those lists add up to the whole one.
+around midnight or around noon, and that those lists add up to the whole one. The tests that run the whole
+command are in src/main.tests and src/command/, and the scripts in test/ run the built program.
 
 ## How long it takes
 These times are rough. The large tests have a national track of 3,000 stations.
