@@ -35,7 +35,7 @@ test "a train waits for a gap that's long enough, whatever the order of the clos
   expect route("electric", 30, lines) == "ab 22:00-22:10, bc 22:24-22:34"
 }
 
-test "a train waits out a year of nights that end together on all its lines" {
+test "a train waits out a year of closures that end together on all its lines" {
   rows = ["ab", "aw", "ad"].map(section => "V,x,{section},7.1.2027,6.1.2028,00:00,23:59\n")
   railway = requested(rows.join(""))
   trip = train("T,diesel,7.1.2027,22:00,A,ab,999999").trip
